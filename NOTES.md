@@ -1,0 +1,15 @@
+# Notes
+
+## Open questions
+- **Who declares a producer idle?** Any client does, with `IDLE`. The server never does it by a timer, because publishing can't be undone, and a slow producer looks just like a dead one.
+- **What is published when every producer is idle?** Nothing more. The spec could be read as "everything", but then one message dated far ahead would make all later ones late. What's buffered waits until an active producer passes it.
+- **What if a new producer sends a time that's already published?** It has broken no promise, so the message goes to the late queue, like an idle producer's.
+- **Who may connect?** The spec names no users, so there's no sign-in, and any client may act under any name. Watermarks are trusted too: if every active producer promises a time far ahead, the timeline goes there for good.
+
+## Rules that must always hold
+1. The timeline never goes backward, and what I've read from it is the same on every replay.
+2. Messages are in order of time. Ties go by producer's name and then by sequence number, whichever arrived first.
+3. A time is published as soon as every active producer has passed it, and never before.
+4. A message that the server confirmed is kept exactly once, through retries and crashes.
+5. An idle producer's message goes to the late queue if its time has been published, and only then.
+6. My committed position is always a published one, and never moves back.
