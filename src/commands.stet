@@ -1,0 +1,9 @@
+// The requests that write, and their replies.
+import ./protocol { Command }
+import ./state { State }
+
+pub fn run(edit state: State, command: Command) -> Text {
+  match command {
+    :join(name) => "OK {state.join(name).summary()}"
+  }
+}

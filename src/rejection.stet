@@ -1,0 +1,5 @@
+// Why a request was rejected. The client gets "ERR" and the case's name.
+pub type Rejection =
+  | syntax   // The line isn't a command with the right number of arguments.
+  | invalid  // An argument is malformed or out of range.
+  | quota    // The server already has as many producers, or consumers, as it allows.
