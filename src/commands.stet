@@ -5,5 +5,9 @@ import ./state { State }
 pub fn run(edit state: State, command: Command) -> Text {
   match command {
     :join(name) => "OK {state.join(name).summary()}"
+    :send(message) => {
+      state.receive(message)
+      "OK timeline"
+    }
   }
 }

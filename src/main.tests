@@ -12,14 +12,17 @@ fn send(connection: Str, lines: Str) -> Text {
   write_bytes(connection, "{lines}\n", 10s).bytes().utf8_lossy().trim_end()
 }
 
-test "a producer joins, and may join again after a power failure" {
+test "after a power failure, JOIN tells a producer where it left off" {
   with_server(() => {
     expect send("before", "JOIN web") == "OK active 0 0"
     expect send("before", "JOIN w:b") == "ERR invalid"
+    expect send("before", "SEND web 1 10 login") == "OK timeline"
 
     power_loss()
     start([])
-    expect send("after", "JOIN web") == "OK active 0 0"
+    expect send("after", "JOIN web") == "OK active 1 0"
+    expect send("after", "SEND web 1 10 login") == "OK timeline"
+    expect send("after", "SEND web 1 10 logout") == "ERR conflict"
   })
 }
 

@@ -2,6 +2,7 @@
 // it's read from a request or from the disk.
 
 const max_name_size = 64
+pub const max_payload_size = 64 << 10
 
 // The name of a producer or a consumer.
 pub type Name = Text where is_name(it)
@@ -13,3 +14,20 @@ fn is_name(text: Str) -> Bool {
 
 // The producers agree on the unit. The server only compares times, and never with its own clock.
 pub type Time = Int where 0 <= it
+
+// No watermark could pass a message at the very last time, so it would never be published.
+pub type MessageTime = Int where 0 <= it < Int.max_value()
+
+// Each producer numbers its messages 1, 2, 3 and so on.
+pub type Sequence = Int where 1 <= it
+
+// A payload ends a line of a reply, so a line break in one could pass for another message.
+pub type Payload = Text where it.size <= max_payload_size and not it.has('\n') and not it.has('\r')
+
+// Identifies a message, and is its place in the timeline. Positions are compared field by field,
+// so the order of these fields is the rule that breaks ties.
+pub data Position { time: MessageTime, producer: Name, sequence: Sequence }
+
+pub Position is Ordered
+
+pub data Message { position: Position, payload: Payload }

@@ -1,15 +1,46 @@
 // Parses a line into a request. README.md describes the protocol.
-import ./message { Name }
+import ./message { Message, MessageTime, Name, Payload, Position, Sequence }
 import ./rejection { Rejection }
 
-pub type Command = | join(producer: Name)
+// This leaves room for the words that come before a payload.
+pub const max_line_size = message.max_payload_size + 256
+
+pub type Command = join(producer: Name) | send(Message)
 
 pub fn parse(line: [u8]) -> Command {
   text = line.utf8() else fail Rejection.syntax
+  if text.strip_prefix("SEND ") is some(arguments) { return :send(parse_message(arguments)) }
+
   match text.split(' ').list()[..] {
     ["JOIN", name] => :join(parse_name(name))
     else => fail Rejection.syntax
   }
 }
 
+// The payload is all that follows the third space, and may have spaces of its own.
+fn parse_message(arguments: Str) -> Message {
+  (name, after_name) = first_word(arguments)
+  (sequence, after_sequence) = first_word(after_name)
+  (time, payload) = first_word(after_sequence)
+  Message {
+    position: position_of(time, name, sequence),
+    payload: Payload.of(payload) else fail Rejection.invalid,
+  }
+}
+
+fn first_word(text: Str) -> (Str, Str) {
+  (word, rest) = text.cut(' ')
+  (word, rest else fail Rejection.syntax)
+}
+
+fn position_of(time: Str, name: Str, sequence: Str) -> Position {
+  Position {
+    time: MessageTime.of(parse_number(time)) else fail Rejection.invalid,
+    producer: parse_name(name),
+    sequence: Sequence.of(parse_number(sequence)) else fail Rejection.invalid,
+  }
+}
+
 fn parse_name(word: Str) -> Name { Name.of(word) else fail Rejection.invalid }
+
+fn parse_number(word: Str) -> Int { word.parse_digits(10) else fail Rejection.invalid }

@@ -9,8 +9,6 @@ import ./protocol
 import ./rejection { Rejection }
 import ./state { database }
 
-const max_line_size = 256
-
 pub const options: listener.Options = listener.Options {
   idle_timeout: 5m,
   request_read_timeout: 30s,
@@ -20,7 +18,7 @@ pub const options: listener.Options = listener.Options {
 pub fn handle_connection(edit connection: listener.Connection) {
   loop {
     connection.mark_idle()  // A shutdown doesn't wait for a connection that is between requests.
-    line = connection.read_line(max_line_size)
+    line = connection.read_line(protocol.max_line_size)
     reply = respond(line) catch e {
       match e {
         // The client may be speaking another protocol, so its later lines mustn't run as commands.

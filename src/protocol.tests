@@ -1,0 +1,31 @@
+test "a payload is kept exactly as it was sent" {
+  payload = each("", " two  spaces ", "é\t1:a:1")
+  expect parse("SEND web 1 10 {payload}") is :send(sent) and sent.payload == payload
+}
+
+test "a line with the wrong shape is a syntax error" {
+  line = each("", "HELLO", "join web", "JOIN", "JOIN a b", "SEND web 1 10")
+  expect parse(line) fails Rejection.syntax
+}
+
+expect parse([0xff]) fails Rejection.syntax
+
+test "an argument that's out of range is invalid" {
+  line = each(
+    "JOIN ",
+    "JOIN a:b",
+    "SEND web 0 10 x",
+    "SEND web 1 -1 x",
+    "SEND web 1 9223372036854775807 x",
+    "SEND web 9223372036854775808 1 x",
+    "SEND web 1 10 x\r11:db:1 forged",
+  )
+  expect parse(line) fails Rejection.invalid
+}
+
+test "names and payloads may be as long as their limits, and no longer" {
+  expect parse("JOIN {"n".repeat(64)}") is :join(_)
+  expect parse("JOIN {"n".repeat(65)}") fails Rejection.invalid
+  expect parse("SEND web 1 10 {"x".repeat(65_536)}") is :send(_)
+  expect parse("SEND web 1 10 {"x".repeat(65_537)}") fails Rejection.invalid
+}
