@@ -9,5 +9,6 @@ pub fn run(edit state: State, command: Command) -> Text {
       state.receive(message)
       "OK timeline"
     }
+    :watermark(name, sent, time) => "OK {state.promise(name, sent, time).summary()}"
   }
 }

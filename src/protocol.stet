@@ -1,18 +1,32 @@
 // Parses a line into a request. README.md describes the protocol.
-import ./message { Message, MessageTime, Name, Payload, Position, Sequence }
+import ./message { Message, MessageTime, Name, Payload, Position, Sequence, Time }
 import ./rejection { Rejection }
 
 // This leaves room for the words that come before a payload.
 pub const max_line_size = message.max_payload_size + 256
 
-pub type Command = join(producer: Name) | send(Message)
+pub type Request = command(Command) | query(Query)
 
-pub fn parse(line: [u8]) -> Command {
+pub type Command =
+  | join(producer: Name)
+  | send(Message)
+  | watermark(producer: Name, sent: Int, time: Time)
+
+pub type Query = blocker | producers(after: Name?)
+
+pub fn parse(line: [u8]) -> Request {
   text = line.utf8() else fail Rejection.syntax
-  if text.strip_prefix("SEND ") is some(arguments) { return :send(parse_message(arguments)) }
+  if text.strip_prefix("SEND ") is some(arguments) {
+    return :command(:send(parse_message(arguments)))
+  }
 
   match text.split(' ').list()[..] {
-    ["JOIN", name] => :join(parse_name(name))
+    ["JOIN", name] => :command(:join(parse_name(name)))
+    ["WATERMARK", name, sent, time] =>
+      :command(:watermark(parse_name(name), parse_number(sent), parse_time(time)))
+    ["BLOCKER"] => :query(:blocker)
+    ["PRODUCERS"] => :query(:producers(none))
+    ["PRODUCERS", after] => :query(:producers(parse_name(after)))
     else => fail Rejection.syntax
   }
 }
@@ -42,5 +56,7 @@ fn position_of(time: Str, name: Str, sequence: Str) -> Position {
 }
 
 fn parse_name(word: Str) -> Name { Name.of(word) else fail Rejection.invalid }
+
+fn parse_time(word: Str) -> Time { Time.of(parse_number(word)) else fail Rejection.invalid }
 
 fn parse_number(word: Str) -> Int { word.parse_digits(10) else fail Rejection.invalid }

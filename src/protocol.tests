@@ -1,6 +1,6 @@
 test "a payload is kept exactly as it was sent" {
   payload = each("", " two  spaces ", "é\t1:a:1")
-  expect parse("SEND web 1 10 {payload}") is :send(sent) and sent.payload == payload
+  expect parse("SEND web 1 10 {payload}") is :command(:send(sent)) and sent.payload == payload
 }
 
 test "a line with the wrong shape is a syntax error" {
@@ -24,8 +24,8 @@ test "an argument that's out of range is invalid" {
 }
 
 test "names and payloads may be as long as their limits, and no longer" {
-  expect parse("JOIN {"n".repeat(64)}") is :join(_)
+  expect parse("JOIN {"n".repeat(64)}") is :command(:join(_))
   expect parse("JOIN {"n".repeat(65)}") fails Rejection.invalid
-  expect parse("SEND web 1 10 {"x".repeat(65_536)}") is :send(_)
+  expect parse("SEND web 1 10 {"x".repeat(65_536)}") is :command(:send(_))
   expect parse("SEND web 1 10 {"x".repeat(65_537)}") fails Rejection.invalid
 }

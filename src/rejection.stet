@@ -6,3 +6,4 @@ pub type Rejection =
   | unknown   // No producer of that name has joined.
   | gap       // One of the producer's earlier messages hasn't been stored.
   | conflict  // The producer has already used that sequence number for a different message.
+  | promise   // The message is earlier than its producer's own watermark.

@@ -1,7 +1,7 @@
 // The stored data, and the rules that every change to it has to follow.
 import server/saved_state
 import server/store
-import ./message { Message, Name, Payload, Position }
+import ./message { Message, Name, Payload, Position, Time }
 import ./producer { Producer }
 import ./rejection { Rejection }
 
@@ -9,8 +9,22 @@ const max_producers = 100_000
 
 data Entry { payload: Payload }
 
+pub data ProducerIndexes { active: store.Index<(Time, Name)> }
+
+pub ProducerIndexes is store.Indexes<Name, Producer> {
+  fn add_keys(edit self, name: Name, row: Producer) {
+    if row.status is :active { @active.add((row.watermark, name)) }
+  }
+}
+
+pub type Producers = store.Table<Name, Producer, store.InMemory, ProducerIndexes>
+
 pub type State {
-  pub readonly producers: store.Table<Name, Producer> = store.Table(max_rows: max_producers),
+  pub readonly producers: Producers = store.Table(max_rows: max_producers),
+
+  // The log's messages that are earlier than the frontier are the timeline, and the rest are the
+  // buffer. So publishing moves one number, however large the backlog is.
+  pub readonly frontier: Time = 0,
   log: store.Table<Position, Entry, store.OnDisk> = store.Table(),
 }
 
@@ -38,6 +52,28 @@ pub fn State.join(edit self, name: Name) -> Producer {
   Producer {}
 }
 
+// Records a promise about the producer's messages after its first `sent`. Those have to be stored
+// already, or the promise could shut out one that is still to be retried.
+pub fn State.promise(edit self, name: Name, sent: Int, watermark: Time) -> Producer {
+  known = @producer(name)
+  if sent > known.received { fail Rejection.gap }
+  updated = Producer { ..known, watermark: max(known.watermark, watermark) }
+  @producers.put(name, updated)
+  @publish()
+  updated
+}
+
+// Returns the active producer with the lowest watermark, and of several, the first by name.
+pub fn State.blocker(self) -> (Name, Producer)? {
+  @producers.all_by(it => it.active).limit(1).to_list().first()
+}
+
+// A producer that has just joined or resumed may be behind the frontier, which then stands still.
+fn State.publish(edit self) {
+  (_, slowest) = @blocker() else return
+  @frontier = max(@frontier, slowest.watermark)
+}
+
 // ## Messages
 
 // Stores a producer's next message. Sending a stored message again changes nothing.
@@ -50,6 +86,7 @@ pub fn State.receive(edit self, message: Message) {
   }
 
   if position.sequence > sender.received + 1 { fail Rejection.gap }
+  if position.time < sender.watermark { fail Rejection.promise }
   @log.insert(position, Entry { payload })
   @producers.put(position.producer, Producer { ..sender, received: position.sequence })
 }

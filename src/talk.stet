@@ -4,8 +4,10 @@ import error
 import net
 import server/listener
 import server/rules
+import server/store
 import ./commands
 import ./protocol
+import ./queries
 import ./rejection { Rejection }
 import ./state { database }
 
@@ -36,8 +38,11 @@ pub fn handle_connection(edit connection: listener.Connection) {
 }
 
 fn respond(line: [u8]) -> Text {
-  command = protocol.parse(line)
-  database.change(rules.no_caller(), (state, _) => commands.run(edit state, command))
+  match protocol.parse(line) {
+    :command(command) =>
+      database.change(rules.no_caller(), (state, _) => commands.run(edit state, command))
+    :query(query) => store.read_state(database.state(), state => queries.run(state, query))
+  }
 }
 
 // The listener calls this whenever a connection ends, unless handle_connection returned normally.
