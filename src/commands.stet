@@ -5,10 +5,8 @@ import ./state { State }
 pub fn run(edit state: State, command: Command) -> Text {
   match command {
     :join(name) => "OK {state.join(name).summary()}"
-    :send(message) => {
-      state.receive(message)
-      "OK timeline"
-    }
+    :send(message) => "OK {state.receive(message).name}"
     :watermark(name, sent, time) => "OK {state.promise(name, sent, time).summary()}"
+    :set_status(name, status) => "OK {state.set_status(name, status).summary()}"
   }
 }

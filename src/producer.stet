@@ -10,3 +10,14 @@ pub data Producer {
 }
 
 pub fn Producer.summary(self) -> Text { "{@status.name} {@received} {@watermark}" }
+
+pub type Destination = timeline | late
+
+// Decides where the producer's next message goes, when the times before `frontier` have been
+// published. Returns none if the message is refused for breaking the producer's promise.
+pub fn Producer.destination(self, time: Time, frontier: Time) -> Destination? {
+  is_published = time < frontier
+  if is_published and @status is :idle { return :late }
+  if time < @watermark { return none }
+  if is_published { :late } else { :timeline }
+}

@@ -1,5 +1,6 @@
 // Parses a line into a request. README.md describes the protocol.
 import ./message { Message, MessageTime, Name, Payload, Position, Sequence, Time }
+import ./producer { Status }
 import ./rejection { Rejection }
 
 // This leaves room for the words that come before a payload.
@@ -11,6 +12,7 @@ pub type Command =
   | join(producer: Name)
   | send(Message)
   | watermark(producer: Name, sent: Int, time: Time)
+  | set_status(producer: Name, status: Status)
 
 pub type Query = blocker | producers(after: Name?)
 
@@ -24,6 +26,8 @@ pub fn parse(line: [u8]) -> Request {
     ["JOIN", name] => :command(:join(parse_name(name)))
     ["WATERMARK", name, sent, time] =>
       :command(:watermark(parse_name(name), parse_number(sent), parse_time(time)))
+    ["IDLE", name] => :command(:set_status(parse_name(name), :idle))
+    ["RESUME", name] => :command(:set_status(parse_name(name), :active))
     ["BLOCKER"] => :query(:blocker)
     ["PRODUCERS"] => :query(:producers(none))
     ["PRODUCERS", after] => :query(:producers(parse_name(after)))

@@ -2,12 +2,20 @@
 import server/saved_state
 import server/store
 import ./message { Message, Name, Payload, Position, Time }
-import ./producer { Producer }
+import ./producer { Destination, Producer, Status }
 import ./rejection { Rejection }
 
 const max_producers = 100_000
 
 data Entry { payload: Payload }
+
+// Late messages are numbered from 1, in the order that they arrived.
+data LateEntry { number: Int, payload: Payload }
+data LateIndexes { number: store.Index<Int> }
+
+LateIndexes is store.Indexes<Position, LateEntry> {
+  fn add_keys(edit self, _position: Position, entry: LateEntry) { @number.add_unique(entry.number) }
+}
 
 pub data ProducerIndexes { active: store.Index<(Time, Name)> }
 
@@ -26,6 +34,7 @@ pub type State {
   // buffer. So publishing moves one number, however large the backlog is.
   pub readonly frontier: Time = 0,
   log: store.Table<Position, Entry, store.OnDisk> = store.Table(),
+  late: store.Table<Position, LateEntry, store.OnDisk, LateIndexes> = store.Table(),
 }
 
 pub State is store.Tables
@@ -63,6 +72,13 @@ pub fn State.promise(edit self, name: Name, sent: Int, watermark: Time) -> Produ
   updated
 }
 
+pub fn State.set_status(edit self, name: Name, status: Status) -> Producer {
+  updated = Producer { ..@producer(name), status }
+  @producers.put(name, updated)
+  @publish()
+  updated
+}
+
 // Returns the active producer with the lowest watermark, and of several, the first by name.
 pub fn State.blocker(self) -> (Name, Producer)? {
   @producers.all_by(it => it.active).limit(1).to_list().first()
@@ -77,16 +93,24 @@ fn State.publish(edit self) {
 // ## Messages
 
 // Stores a producer's next message. Sending a stored message again changes nothing.
-pub fn State.receive(edit self, message: Message) {
+pub fn State.receive(edit self, message: Message) -> Destination {
   Message { position, payload } = message
   sender = @producer(position.producer)
-  if position.sequence <= sender.received {
-    if @log.get(position)?.payload != payload { fail Rejection.conflict }
-    return
+  if position.sequence <= sender.received { return @find(message) else fail Rejection.conflict }
+  if position.sequence > sender.received + 1 { fail Rejection.gap }
+
+  destination = sender.destination(position.time, @frontier) else fail Rejection.promise
+  match destination {
+    :timeline => @log.insert(position, Entry { payload })
+    :late => @late.insert(position, LateEntry { number: @late.size() + 1, payload })
   }
 
-  if position.sequence > sender.received + 1 { fail Rejection.gap }
-  if position.time < sender.watermark { fail Rejection.promise }
-  @log.insert(position, Entry { payload })
   @producers.put(position.producer, Producer { ..sender, received: position.sequence })
+  destination
+}
+
+// Returns where exactly this message was stored, if it was.
+fn State.find(self, message: Message) -> Destination? {
+  if @log.get(message.position)?.payload == message.payload { return :timeline }
+  if @late.get(message.position)?.payload == message.payload { :late } else { none }
 }
