@@ -126,3 +126,76 @@ test "the timeline stands still while every producer is idle" {
   expect send(edit state, "RESUME web") == "OK active 0 90"
   expect send(edit state, "BLOCKER") == "OK 90 web 90"
 }
+
+test "the timeline has the messages that are earlier than every watermark" {
+  var state = state_after([
+    "JOIN web",
+    "JOIN db",
+    "SEND web 1 30 c",
+    "SEND web 2 10 a",
+    "WATERMARK web 2 99",
+    "SEND db 1 20 b",
+  ])
+  expect send(edit state, "READ start 9") == "OK 0"
+  expect send(edit state, "WATERMARK db 1 30") == "OK active 1 30"
+  expect send(edit state, "READ start 9") == "OK 2\n10:web:2 a\n20:db:1 b"
+  expect send(edit state, "READ start 1") == "OK 1\n10:web:2 a"
+  expect send(edit state, "READ 10:web:2 9") == "OK 1\n20:db:1 b"
+  expect send(edit state, "READ 20:db:1 9") == "OK 0"
+  expect send(edit state, "READ 30:web:1 9") == "ERR unpublished"
+  expect send(edit state, "READ 15:web:1 9") == "ERR unpublished"
+}
+
+test "ties go by the bytes of the producer's name and then by sequence, whoever sends first" {
+  var state = State.new()
+  names = each(["a", "a-1", "B"], ["B", "a-1", "a"], ["a-1", "a", "B"])
+  for name in names {
+    for line in ["JOIN {name}", "SEND {name} 1 7 z", "SEND {name} 2 7 y"] {
+      expect send(edit state, line).starts_with("OK")
+    }
+  }
+
+  for name in names {
+    expect send(edit state, "WATERMARK {name} 2 8") == "OK active 2 8"
+  }
+
+  expect send(edit state, "READ start 9")
+    == "OK 6\n7:B:1 z\n7:B:2 y\n7:a:1 z\n7:a:2 y\n7:a-1:1 z\n7:a-1:2 y"
+}
+
+test "the earliest and the latest times can both be published" {
+  var state = state_after([
+    "JOIN a",
+    "SEND a 1 9223372036854775806 last",
+    "SEND a 2 0 first",
+    "WATERMARK a 2 9223372036854775807",
+  ])
+  expect send(edit state, "READ start 9223372036854775807")
+    == "OK 2\n0:a:2 first\n9223372036854775806:a:1 last"
+}
+
+test "late messages are listed as they arrived, and stay out of the timeline" {
+  var state = state_with_idle_db()
+  for line in ["SEND db 1 40 x", "SEND db 2 20 y"] { expect send(edit state, line) == "OK late" }
+
+  expect send(edit state, "LATE 0 9") == "OK 2\n1 40:db:1 x\n2 20:db:2 y"
+  expect send(edit state, "LATE 0 1") == "OK 1\n1 40:db:1 x"
+  expect send(edit state, "LATE 1 9") == "OK 1\n2 20:db:2 y"
+  expect send(edit state, "READ start 9") == "OK 0"
+}
+
+test "a page of large messages ends early, and the next one has the rest" {
+  var state = state_after(["JOIN a"])
+  payload = "x".repeat(65_536)
+  for number in 1..=5 { _ = send(edit state, "SEND a {number} 1 {payload}") }
+  _ = send(edit state, "WATERMARK a 5 2")
+
+  expect send(edit state, "READ start 9").starts_with("OK 4\n")
+  expect send(edit state, "READ 1:a:4 9") == "OK 1\n1:a:5 {payload}"
+
+  _ = send(edit state, "IDLE a")
+  for number in 6..=10 { _ = send(edit state, "SEND a {number} 1 {payload}") }
+
+  expect send(edit state, "LATE 0 9").starts_with("OK 4\n")
+  expect send(edit state, "LATE 4 9") == "OK 1\n5 1:a:10 {payload}"
+}

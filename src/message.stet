@@ -30,4 +30,8 @@ pub data Position { time: MessageTime, producer: Name, sequence: Sequence }
 
 pub Position is Ordered
 
+pub fn Position.text(self) -> Text { "{@time}:{@producer}:{@sequence}" }
+
 pub data Message { position: Position, payload: Payload }
+
+pub fn Message.text(self) -> Text { "{@position.text()} {@payload}" }

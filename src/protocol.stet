@@ -14,7 +14,13 @@ pub type Command =
   | watermark(producer: Name, sent: Int, time: Time)
   | set_status(producer: Name, status: Status)
 
-pub type Query = blocker | producers(after: Name?)
+pub type Query =
+  | blocker
+  | producers(after: Name?)
+  | timeline(after: Position?, count: Count)
+  | late(after: Int, count: Count)
+
+pub type Count = Int where 1 <= it
 
 pub fn parse(line: [u8]) -> Request {
   text = line.utf8() else fail Rejection.syntax
@@ -31,6 +37,8 @@ pub fn parse(line: [u8]) -> Request {
     ["BLOCKER"] => :query(:blocker)
     ["PRODUCERS"] => :query(:producers(none))
     ["PRODUCERS", after] => :query(:producers(parse_name(after)))
+    ["READ", after, count] => :query(:timeline(parse_start(after), parse_count(count)))
+    ["LATE", after, count] => :query(:late(parse_number(after), parse_count(count)))
     else => fail Rejection.syntax
   }
 }
@@ -51,6 +59,15 @@ fn first_word(text: Str) -> (Str, Str) {
   (word, rest else fail Rejection.syntax)
 }
 
+fn parse_start(word: Str) -> Position? {
+  if word == "start" { none } else { parse_position(word) }
+}
+
+fn parse_position(word: Str) -> Position {
+  [time, name, sequence] = word.split(':').list() else fail Rejection.invalid
+  position_of(time, name, sequence)
+}
+
 fn position_of(time: Str, name: Str, sequence: Str) -> Position {
   Position {
     time: MessageTime.of(parse_number(time)) else fail Rejection.invalid,
@@ -62,5 +79,7 @@ fn position_of(time: Str, name: Str, sequence: Str) -> Position {
 fn parse_name(word: Str) -> Name { Name.of(word) else fail Rejection.invalid }
 
 fn parse_time(word: Str) -> Time { Time.of(parse_number(word)) else fail Rejection.invalid }
+
+fn parse_count(word: Str) -> Count { Count.of(parse_number(word)) else fail Rejection.invalid }
 
 fn parse_number(word: Str) -> Int { word.parse_digits(10) else fail Rejection.invalid }

@@ -14,6 +14,10 @@ test "an argument that's out of range is invalid" {
   line = each(
     "JOIN ",
     "JOIN a:b",
+    "READ start 0",
+    "READ 10:web 1",
+    "READ 10:web:1:1 1",
+    "LATE -1 1",
     "SEND web 0 10 x",
     "SEND web 1 -1 x",
     "SEND web 1 9223372036854775807 x",
@@ -28,4 +32,9 @@ test "names and payloads may be as long as their limits, and no longer" {
   expect parse("JOIN {"n".repeat(65)}") fails Rejection.invalid
   expect parse("SEND web 1 10 {"x".repeat(65_536)}") is :command(:send(_))
   expect parse("SEND web 1 10 {"x".repeat(65_537)}") fails Rejection.invalid
+}
+
+test "a position reads back as it was written" (time: MessageTime, sequence: Sequence) {
+  position = Position { time, producer: "web-1.eu_A", sequence }
+  expect parse_position(position.text()) == position
 }

@@ -2,7 +2,7 @@
 import ./protocol { Query }
 import ./state { State }
 
-const producers_per_page = 1_000
+const max_page_lines = 1_000
 
 pub fn run(state: State, query: Query) -> Text {
   match query {
@@ -11,8 +11,16 @@ pub fn run(state: State, query: Query) -> Text {
       "OK {state.frontier} {name} {slowest.watermark}"
     }
     :producers(after) => {
-      page = state.producers.all().after(after).limit(producers_per_page)
+      page = state.producers.all().after(after).limit(max_page_lines)
       listing(page.map(row => "{row.key()} {row.value().summary()}"))
+    }
+    :timeline(after, count) => {
+      page = state.read_timeline(after, min(count, max_page_lines))
+      listing(page.map(message => message.text()))
+    }
+    :late(after, count) => {
+      page = state.read_late(after, min(count, max_page_lines))
+      listing(page.map(((number, message)) => "{number} {message.text()}"))
     }
   }
 }

@@ -7,6 +7,9 @@ import ./rejection { Rejection }
 
 const max_producers = 100_000
 
+// A read ends early once its payloads add up to this many bytes.
+const full_page_size = 256 << 10
+
 data Entry { payload: Payload }
 
 // Late messages are numbered from 1, in the order that they arrived.
@@ -113,4 +116,38 @@ pub fn State.receive(edit self, message: Message) -> Destination {
 fn State.find(self, message: Message) -> Destination? {
   if @log.get(message.position)?.payload == message.payload { return :timeline }
   if @late.get(message.position)?.payload == message.payload { :late } else { none }
+}
+
+// ## Reading
+
+fn State.check_published(self, position: Position) {
+  if position.time >= @frontier or not @log.has(position) { fail Rejection.unpublished }
+}
+
+// Returns up to `count` of the published messages that follow `after`, or the first ones.
+pub fn State.read_timeline(self, after: Position?, count: Int) -> List<Message> {
+  if after is some(position) { @check_published(position) }
+
+  var page = List<Message>(), size = 0
+  for row in @log.all().after(after).limit(count) {
+    if row.key().time >= @frontier or size >= full_page_size { break }
+    entry = row.value()
+    size += entry.payload.size
+    page.push(Message { position: row.key(), payload: entry.payload })
+  }
+
+  page
+}
+
+// Returns up to `count` of the late messages that follow number `after`, each with its number.
+pub fn State.read_late(self, after: Int, count: Int) -> List<(Int, Message)> {
+  var page = List<(Int, Message)>(), size = 0
+  for row in @late.all_by(it => it.number).after(after).limit(count) {
+    if size >= full_page_size { break }
+    entry = row.value()
+    size += entry.payload.size
+    page.push((entry.number, Message { position: row.key(), payload: entry.payload }))
+  }
+
+  page
 }
