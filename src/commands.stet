@@ -8,5 +8,9 @@ pub fn run(edit state: State, command: Command) -> Text {
     :send(message) => "OK {state.receive(message).name}"
     :watermark(name, sent, time) => "OK {state.promise(name, sent, time).summary()}"
     :set_status(name, status) => "OK {state.set_status(name, status).summary()}"
+    :commit(name, position) => {
+      state.commit(name, position)
+      "OK"
+    }
   }
 }

@@ -199,3 +199,23 @@ test "a page of large messages ends early, and the next one has the rest" {
   expect send(edit state, "LATE 0 9").starts_with("OK 4\n")
   expect send(edit state, "LATE 4 9") == "OK 1\n5 1:a:10 {payload}"
 }
+
+test "each consumer commits its own position, which is published and only moves forward" {
+  var state = state_with_idle_db()
+  for line in ["SEND db 1 40 w", "SEND db 2 50 x", "SEND db 3 50 y", "SEND db 4 60 z"] {
+    expect send(edit state, line).starts_with("OK")
+  }
+
+  expect send(edit state, "WATERMARK web 0 60") == "OK active 0 60"
+  expect send(edit state, "POSITION audit") == "OK start"
+  for position in ["40:db:1", "60:db:4", "50:web:1"] {
+    expect send(edit state, "COMMIT audit {position}") == "ERR unpublished"
+  }
+
+  expect send(edit state, "COMMIT audit 50:db:3") == "OK"
+  expect send(edit state, "COMMIT audit 50:db:3") == "OK"
+  expect send(edit state, "COMMIT audit 50:db:2") == "ERR backward"
+  expect send(edit state, "COMMIT billing 50:db:2") == "OK"
+  expect send(edit state, "POSITION audit") == "OK 50:db:3"
+  expect send(edit state, "POSITION billing") == "OK 50:db:2"
+}

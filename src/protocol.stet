@@ -13,12 +13,14 @@ pub type Command =
   | send(Message)
   | watermark(producer: Name, sent: Int, time: Time)
   | set_status(producer: Name, status: Status)
+  | commit(consumer: Name, position: Position)
 
 pub type Query =
   | blocker
   | producers(after: Name?)
   | timeline(after: Position?, count: Count)
   | late(after: Int, count: Count)
+  | position(consumer: Name)
 
 pub type Count = Int where 1 <= it
 
@@ -34,6 +36,8 @@ pub fn parse(line: [u8]) -> Request {
       :command(:watermark(parse_name(name), parse_number(sent), parse_time(time)))
     ["IDLE", name] => :command(:set_status(parse_name(name), :idle))
     ["RESUME", name] => :command(:set_status(parse_name(name), :active))
+    ["COMMIT", name, position] => :command(:commit(parse_name(name), parse_position(position)))
+    ["POSITION", name] => :query(:position(parse_name(name)))
     ["BLOCKER"] => :query(:blocker)
     ["PRODUCERS"] => :query(:producers(none))
     ["PRODUCERS", after] => :query(:producers(parse_name(after)))

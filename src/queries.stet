@@ -6,6 +6,10 @@ const max_page_lines = 1_000
 
 pub fn run(state: State, query: Query) -> Text {
   match query {
+    :position(name) => {
+      position = state.committed(name) else return "OK start"
+      "OK {position.text()}"
+    }
     :blocker => {
       (name, slowest) = state.blocker() else return "OK {state.frontier}"
       "OK {state.frontier} {name} {slowest.watermark}"

@@ -8,3 +8,4 @@ pub type Rejection =
   | conflict     // The producer has already used that sequence number for a different message.
   | promise      // The message is earlier than its producer's own watermark.
   | unpublished  // The timeline has no message at that position.
+  | backward     // The consumer has already committed a later position.

@@ -6,6 +6,7 @@ import ./producer { Destination, Producer, Status }
 import ./rejection { Rejection }
 
 const max_producers = 100_000
+const max_consumers = 100_000
 
 // A read ends early once its payloads add up to this many bytes.
 const full_page_size = 256 << 10
@@ -30,8 +31,11 @@ pub ProducerIndexes is store.Indexes<Name, Producer> {
 
 pub type Producers = store.Table<Name, Producer, store.InMemory, ProducerIndexes>
 
+data Consumer { committed: Position }
+
 pub type State {
   pub readonly producers: Producers = store.Table(max_rows: max_producers),
+  consumers: store.Table<Name, Consumer> = store.Table(max_rows: max_consumers),
 
   // The log's messages that are earlier than the frontier are the timeline, and the rest are the
   // buffer. So publishing moves one number, however large the backlog is.
@@ -150,4 +154,18 @@ pub fn State.read_late(self, after: Int, count: Int) -> List<(Int, Message)> {
   }
 
   page
+}
+
+// ## Consumers
+
+pub fn State.committed(self, name: Name) -> Position? { @consumers.get(name)?.committed }
+
+pub fn State.commit(edit self, name: Name, position: Position) {
+  @check_published(position)
+  match @committed(name) {
+    some(previous) => if position < previous { fail Rejection.backward }
+    none => if @consumers.size() >= @consumers.max_rows { fail Rejection.quota }
+  }
+
+  @consumers.put(name, Consumer { committed: position })
 }
