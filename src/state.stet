@@ -51,7 +51,30 @@ pub const database = saved_state.Database<State>.new()
 pub fn State.new() -> State { State {} }
 
 pub State is saved_state.Stored {
-  fn rules(_before: State, _after: State, edit _tx: saved_state.Tx) {}
+  // This runs after every change, and nothing is saved if a rule is broken.
+  fn rules(before: State, after: State, edit tx: saved_state.Tx) {
+    tx.guard_rule("the frontier never goes back", after.frontier >= before.frontier)
+
+    timeline_is_fixed = after.log.all_changes(
+      before.log,
+      (position, old_entry, _) => old_entry is none and position.time >= before.frontier,
+    )
+    tx.guard_rule("the log only gains messages, at times that weren't published", timeline_is_fixed)
+
+    late_is_late = after.late.all_changes(
+      before.late,
+      (position, old_entry, _) => old_entry is none and position.time < after.frontier,
+    )
+    tx.guard_rule("the late queue only gains messages, at times that are published", late_is_late)
+
+    commits_advance = after.consumers.all_changes(before.consumers, (_, old_row, new_row) => {
+      consumer = new_row else return false
+      if old_row is some(previous) and consumer.committed < previous.committed { return false }
+      after.is_published(consumer.committed)
+    })
+
+    tx.guard_rule("a consumer only moves forward, to a published message", commits_advance)
+  }
 }
 
 // ## Producers
@@ -124,13 +147,13 @@ fn State.find(self, message: Message) -> Destination? {
 
 // ## Reading
 
-fn State.check_published(self, position: Position) {
-  if position.time >= @frontier or not @log.has(position) { fail Rejection.unpublished }
+fn State.is_published(self, position: Position) -> Bool {
+  position.time < @frontier and @log.has(position)
 }
 
 // Returns up to `count` of the published messages that follow `after`, or the first ones.
 pub fn State.read_timeline(self, after: Position?, count: Int) -> List<Message> {
-  if after is some(position) { @check_published(position) }
+  if after is some(position) and not @is_published(position) { fail Rejection.unpublished }
 
   var page = List<Message>(), size = 0
   for row in @log.all().after(after).limit(count) {
@@ -161,7 +184,7 @@ pub fn State.read_late(self, after: Int, count: Int) -> List<(Int, Message)> {
 pub fn State.committed(self, name: Name) -> Position? { @consumers.get(name)?.committed }
 
 pub fn State.commit(edit self, name: Name, position: Position) {
-  @check_published(position)
+  if not @is_published(position) { fail Rejection.unpublished }
   match @committed(name) {
     some(previous) => if position < previous { fail Rejection.backward }
     none => if @consumers.size() >= @consumers.max_rows { fail Rejection.quota }

@@ -21,3 +21,42 @@ test "only a new consumer counts against the quota" {
   expect state.commit("billing", at(5)) fails Rejection.quota
   state.commit("audit", at(5))
 }
+
+// The rest of these tests break each rule in `State.rules` on purpose, which the commands never do.
+fn is_allowed(make_edit: fn(edit State)) -> Bool {
+  var before = State.new()
+  before.log.put(at(2), Entry { payload: "w" })
+  before.late.put(at(3), LateEntry { number: 1, payload: "y" })
+  publish_one(edit before)
+  before.commit("audit", at(5))
+
+  var after = copy before, tx = saved_state.fake_tx("", Moment.epoch())
+  make_edit(edit after)
+  saved_state.run_rules(before, after, edit tx)
+  tx.broken_rule is none
+}
+
+test "the frontier can't go back" {
+  expect is_allowed(state => { state.frontier = 11 })
+  expect not is_allowed(state => { state.frontier = 9 })
+}
+
+test "what's published can't be added to, edited or removed" {
+  expect is_allowed(state => state.log.put(at(10), Entry { payload: "z" }))
+  expect not is_allowed(state => state.log.put(at(9), Entry { payload: "z" }))
+  expect not is_allowed(state => state.log.put(at(5), Entry { payload: "z" }))
+  expect not is_allowed(state => state.log.remove(at(5)))
+}
+
+test "the late queue can't take a message that's on time, or lose one" {
+  expect is_allowed(state => state.late.put(at(9), LateEntry { number: 2, payload: "z" }))
+  expect not is_allowed(state => state.late.put(at(10), LateEntry { number: 2, payload: "z" }))
+  expect not is_allowed(state => state.late.remove(at(3)))
+}
+
+test "a consumer can't move back, leave the timeline or be forgotten" {
+  expect is_allowed(state => state.consumers.put("billing", Consumer { committed: at(2) }))
+  expect not is_allowed(state => state.consumers.put("audit", Consumer { committed: at(2) }))
+  expect not is_allowed(state => state.consumers.put("audit", Consumer { committed: at(6) }))
+  expect not is_allowed(state => state.consumers.remove("audit"))
+}
