@@ -1,16 +1,4 @@
-import ./protocol
-import ./queries
-
-fn respond(edit state: State, line: Str) -> Text {
-  match protocol.parse(line) {
-    :command(command) => run(edit state, command)
-    :query(query) => queries.run(state, query)
-  }
-}
-
-fn send(edit state: State, line: Str) -> Text {
-  respond(edit state, line) catch reason { "ERR {reason.name}" }
-}
+import ./helpers { send }
 
 fn state_after(lines: [Str]) -> State {
   var state = State.new()

@@ -1,0 +1,16 @@
+// Runs requests on a plain State, with no server and no disk.
+import ./commands
+import ./protocol
+import ./queries
+import ./state { State }
+
+fn respond(edit state: State, line: Str) -> Text {
+  match protocol.parse(line) {
+    :command(command) => commands.run(edit state, command)
+    :query(query) => queries.run(state, query)
+  }
+}
+
+pub fn send(edit state: State, line: Str) -> Text {
+  respond(edit state, line) catch reason { "ERR {reason.name}" }
+}
