@@ -6,11 +6,11 @@ import ./state { State }
 
 fn respond(edit state: State, line: Str) -> Text {
   match protocol.parse(line) {
-    :command(command) => commands.run(edit state, command)
+    :command(command) => commands.run_all(edit state, [command])
     :query(query) => queries.run(state, query)
   }
 }
 
 pub fn send(edit state: State, line: Str) -> Text {
-  respond(edit state, line) catch reason { "ERR {reason.name}" }
+  respond(edit state, line) catch reason { reason.reply() }
 }

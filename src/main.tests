@@ -1,5 +1,7 @@
 // These tests run the real main on a simulated network, disk and clock.
-import server/scenarios { checkpoint, power_loss, send_sigterm, start, write_bytes }
+import server/scenarios {
+  checkpoint, close, power_loss, send_sigterm, set_disk_fault, start, write_bytes,
+}
 
 with scenarios
 
@@ -31,6 +33,7 @@ test "a line that isn't a command closes the connection" {
     reply = write_bytes("stranger", "HELLO\nJOIN web\n", 1s)
     expect reply.bytes() == "ERR syntax\n"
     expect reply.is_closed()
+    expect send("client", "PRODUCERS") == "OK 0"
   })
 }
 
@@ -42,5 +45,46 @@ test "a shutdown doesn't wait for a silent client" {
     expect since.exit_codes() == [0]
     elapsed_ms = checkpoint().at - since.at
     expect elapsed_ms < 1000
+  })
+}
+
+test "pipelined requests are answered in order, around those that are rejected" {
+  with_server(() => {
+    exchanges = [
+      ("JOIN web", "OK active 0 0"),
+      ("SEND web 1 10 x", "OK timeline"),
+      ("SEND web 3 10 z", "ERR gap"),
+      ("SEND web 2 -1 y", "ERR invalid"),
+      ("WATERMARK web 1 11", "OK active 1 11"),
+      ("READ start 9", "OK 1\n10:web:1 x"),
+      ("COMMIT audit 10:web:1", "OK"),
+    ]
+    requests = exchanges.map(exchange => exchange.0).join(each("\n", "\r\n"))
+    expect send("client", requests) == exchanges.map(exchange => exchange.1).join("\n")
+  })
+}
+
+test "pipelined commands share a write to a slow disk" {
+  with_server(() => {
+    expect send("web", "JOIN web") == "OK active 0 0"
+    set_disk_fault(:slow(1s))
+    replies = send("web", List.filled_by(50, i => "SEND web {i + 1} 10 x").join("\n"))
+    expect replies.count("OK timeline") == 50
+  })
+}
+
+test "a message that's cut off by a disconnection isn't stored" {
+  with_server(() => {
+    expect write_bytes("web", "JOIN web\nSEND web 1 10 half of", 1s).bytes() == "OK active 0 0\n"
+    close("web")
+    expect send("web", "JOIN web") == "OK active 0 0"
+  })
+}
+
+test "a line that's too long closes the connection" {
+  with_server(() => {
+    reply = write_bytes("web", "JOIN web\nSEND web 1 10 {"x".repeat(70_000)}\n", 1s)
+    expect reply.bytes() == "OK active 0 0\nERR too_long\n"
+    expect reply.is_closed()
   })
 }

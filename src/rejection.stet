@@ -9,3 +9,5 @@ pub type Rejection =
   | promise      // The message is earlier than its producer's own watermark.
   | unpublished  // The timeline has no message at that position.
   | backward     // The consumer has already committed a later position.
+
+pub fn Rejection.reply(self) -> Text { "ERR {@name}" }

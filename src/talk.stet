@@ -6,10 +6,13 @@ import server/listener
 import server/rules
 import server/store
 import ./commands
-import ./protocol
+import ./protocol { Command }
 import ./queries
 import ./rejection { Rejection }
 import ./state { database }
+
+const max_batch_commands = 1_000
+const max_batch_bytes = 1 << 20
 
 pub const options: listener.Options = listener.Options {
   idle_timeout: 5m,
@@ -21,11 +24,11 @@ pub fn handle_connection(edit connection: listener.Connection) {
   loop {
     connection.mark_idle()  // A shutdown doesn't wait for a connection that is between requests.
     line = connection.read_line(protocol.max_line_size)
-    reply = respond(line) catch e {
+    reply = respond(edit connection, line) catch e {
       match e {
         // The client may be speaking another protocol, so its later lines mustn't run as commands.
         Rejection(:syntax) => return connection.send("ERR syntax\n")
-        Rejection(reason) => "ERR {reason.name}"
+        Rejection(reason) => reason.reply()
         error.Error(failure) => {
           Log.line("the store failed: {failure}")
           return connection.send("ERR unavailable\n")
@@ -37,12 +40,32 @@ pub fn handle_connection(edit connection: listener.Connection) {
   }
 }
 
-fn respond(line: [u8]) -> Text {
+fn respond(edit connection: listener.Connection, line: [u8]) -> Text {
   match protocol.parse(line) {
-    :command(command) =>
-      database.change(rules.no_caller(), (state, _) => commands.run(edit state, command))
+    :command(command) => {
+      batch = read_batch(edit connection, command)
+      database.change(rules.no_caller(), (state, _) => commands.run_all(edit state, batch))
+    }
     :query(query) => store.read_state(database.state(), state => queries.run(state, query))
   }
+}
+
+// Adds the commands that have already arrived behind `first`, so that they share one write to the
+// disk. It never waits, and leaves any other kind of line unread.
+fn read_batch(edit connection: listener.Connection, first: Command) -> List<Command> {
+  var batch: List<Command> = [first], size = 0
+  while batch.size < max_batch_commands and size < max_batch_bytes {
+    end = connection.buffered().find('\n') else break
+    if end > protocol.max_line_size { break }
+    line = connection.buffered()[..end]
+    request = protocol.parse(line.strip_suffix("\r") else line) catch _ { break }
+    :command(command) = request else break
+    batch.push(command)
+    connection.skip(end + 1)
+    size += end + 1
+  }
+
+  batch
 }
 
 // The listener calls this whenever a connection ends, unless handle_connection returned normally.
