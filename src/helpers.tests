@@ -8,6 +8,7 @@ fn respond(edit state: State, line: Str) -> Text {
   match protocol.parse(line) {
     :command(command) => commands.run_all(edit state, [command])
     :query(query) => queries.run(state, query)
+    :waiting_read(_, _, _) => panic("only a running server can wait")
   }
 }
 

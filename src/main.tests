@@ -1,6 +1,6 @@
 // These tests run the real main on a simulated network, disk and clock.
 import server/scenarios {
-  checkpoint, close, power_loss, send_sigterm, set_disk_fault, start, write_bytes,
+  checkpoint, close, power_loss, send_sigterm, set_disk_fault, start, wait, write_bytes,
 }
 
 with scenarios
@@ -86,5 +86,43 @@ test "a line that's too long closes the connection" {
     reply = write_bytes("web", "JOIN web\nSEND web 1 10 {"x".repeat(70_000)}\n", 1s)
     expect reply.bytes() == "OK active 0 0\nERR too_long\n"
     expect reply.is_closed()
+  })
+}
+
+// Returns what arrives on the named connection within a tenth of a second.
+fn receive(connection: Str) -> Text { write_bytes(connection, "", 100ms).bytes().utf8_lossy() }
+
+fn begin_waiting_read() {
+  expect send("audit", "POSITION audit\nREAD start 9 30000") == "OK start"
+}
+
+test "a waiting read is answered as soon as a message is published" {
+  with_server(() => {
+    begin_waiting_read()
+    expect send("web", "JOIN web\nSEND web 1 10 x\nWATERMARK web 1 10").ends_with("OK active 1 10")
+    expect receive("audit") == ""
+
+    expect send("web", "WATERMARK web 1 11") == "OK active 1 11"
+    expect receive("audit") == "OK 1\n10:web:1 x\n"
+    expect send("audit", "READ start 9 60000") == "OK 1\n10:web:1 x"
+    expect send("audit", "READ 9:web:1 9 60000") == "ERR unpublished"
+  })
+}
+
+test "a waiting read gets an empty page when its time is up" {
+  with_server(() => {
+    begin_waiting_read()
+    wait(29s)
+    expect receive("audit") == ""
+    wait(1s)
+    expect receive("audit") == "OK 0\n"
+  })
+}
+
+test "a shutdown answers a waiting read" {
+  with_server(() => {
+    begin_waiting_read()
+    send_sigterm()
+    expect receive("audit") == "OK 0\n"
   })
 }

@@ -6,7 +6,12 @@ import ./rejection { Rejection }
 // This leaves room for the words that come before a payload.
 pub const max_line_size = message.max_payload_size + 256
 
-pub type Request = command(Command) | query(Query)
+const max_wait = 60s
+
+pub type Request =
+  | command(Command)
+  | query(Query)
+  | waiting_read(after: Position?, count: Count, timeout: Duration)
 
 pub type Command =
   | join(producer: Name)
@@ -42,6 +47,8 @@ pub fn parse(line: [u8]) -> Request {
     ["PRODUCERS"] => :query(:producers(none))
     ["PRODUCERS", after] => :query(:producers(parse_name(after)))
     ["READ", after, count] => :query(:timeline(parse_start(after), parse_count(count)))
+    ["READ", after, count, timeout] =>
+      :waiting_read(parse_start(after), parse_count(count), parse_timeout(timeout))
     ["LATE", after, count] => :query(:late(parse_number(after), parse_count(count)))
     else => fail Rejection.syntax
   }
@@ -85,5 +92,11 @@ fn parse_name(word: Str) -> Name { Name.of(word) else fail Rejection.invalid }
 fn parse_time(word: Str) -> Time { Time.of(parse_number(word)) else fail Rejection.invalid }
 
 fn parse_count(word: Str) -> Count { Count.of(parse_number(word)) else fail Rejection.invalid }
+
+fn parse_timeout(word: Str) -> Duration {
+  timeout = Duration.from_ms(parse_number(word))
+  if timeout > max_wait { fail Rejection.invalid }
+  timeout
+}
 
 fn parse_number(word: Str) -> Int { word.parse_digits(10) else fail Rejection.invalid }

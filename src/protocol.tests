@@ -15,6 +15,8 @@ test "an argument that's out of range is invalid" {
     "JOIN ",
     "JOIN a:b",
     "READ start 0",
+    "READ start 1 60001",
+    "READ start 1 9223372036854775807",
     "READ 10:web 1",
     "READ 10:web:1:1 1",
     "LATE -1 1",

@@ -6,13 +6,15 @@ import server/listener
 import server/rules
 import server/store
 import ./commands
-import ./protocol { Command }
+import ./message { Position }
+import ./protocol { Command, Query }
 import ./queries
 import ./rejection { Rejection }
 import ./state { database }
 
 const max_batch_commands = 1_000
 const max_batch_bytes = 1 << 20
+const shutdown_check_interval = 1s
 
 pub const options: listener.Options = listener.Options {
   idle_timeout: 5m,
@@ -29,6 +31,7 @@ pub fn handle_connection(edit connection: listener.Connection) {
         // The client may be speaking another protocol, so its later lines mustn't run as commands.
         Rejection(:syntax) => return connection.send("ERR syntax\n")
         Rejection(reason) => reason.reply()
+        listener.EndReason(reason) => fail reason
         error.Error(failure) => {
           Log.line("the store failed: {failure}")
           return connection.send("ERR unavailable\n")
@@ -46,7 +49,33 @@ fn respond(edit connection: listener.Connection, line: [u8]) -> Text {
       batch = read_batch(edit connection, command)
       database.change(rules.no_caller(), (state, _) => commands.run_all(edit state, batch))
     }
-    :query(query) => store.read_state(database.state(), state => queries.run(state, query))
+    :query(query) => answer(query)
+    :waiting_read(after, count, timeout) => {
+      wait_for_message(edit connection, after, timeout)
+      answer(:timeline(after, count))
+    }
+  }
+}
+
+fn answer(query: Query) -> Text {
+  store.read_state(database.state(), state => queries.run(state, query))
+}
+
+// Waits until the timeline goes on past `after`. It gives up early if the client hangs up or the
+// server is stopping.
+fn wait_for_message(edit connection: listener.Connection, after: Position?, timeout: Duration) {
+  deadline = Clock.monotonic() + timeout
+  connection.flush()
+  while Clock.monotonic() < deadline and not listener.is_draining() {
+    (frontier, has_message) = store.read_state(
+      database.state(),
+      state => (state.frontier, not state.read_timeline(after, 1).is_empty()),
+    )
+    if has_message { return }
+
+    news = database.watch(state => state.frontier > frontier)
+    pause = min(deadline - Clock.monotonic(), shutdown_check_interval)
+    if connection.wait_for(news.key, pause, () => news.is_due()) is :peer_closed { return }
   }
 }
 
