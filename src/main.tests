@@ -1,4 +1,5 @@
 // These tests run the real main on a simulated network, disk and clock.
+import tasks
 import server/scenarios {
   checkpoint, close, power_loss, send_sigterm, set_disk_fault, start, wait, write_bytes,
 }
@@ -124,5 +125,95 @@ test "a shutdown answers a waiting read" {
     begin_waiting_read()
     send_sigterm()
     expect receive("audit") == "OK 0\n"
+  })
+}
+
+// ## Races
+
+test "a message that races its producer's IDLE is either published or late, as its reply says" {
+  with_server(() => {
+    expect send("web", "JOIN db\nJOIN web\nSEND web 1 20 y\nWATERMARK web 1 30").ends_with("1 30")
+    (reply, seen) = simulate(
+      only: [],
+      () => tasks.all(
+        () => send("db", "SEND db 1 10 x"),
+        () => send("operator", "IDLE db\nREAD start 9"),
+      ),
+    )
+
+    (timeline, late) = (send("audit", "READ start 9"), send("audit", "LATE 0 9"))
+    expect seen.ends_with(timeline)
+    if reply == "OK late" {
+      expect timeline == "OK 1\n20:web:1 y" and late == "OK 1\n1 10:db:1 x"
+    } else {
+      expect reply == "OK timeline"
+      expect timeline == "OK 2\n10:db:1 x\n20:web:1 y" and late == "OK 0"
+    }
+  })
+}
+
+test "producers that send at once get the same timeline in every order" {
+  with_server(() => {
+    names = ["c", "a", "b"]
+    for name in names { expect send(name, "JOIN {name}") == "OK active 0 0" }
+
+    _ = simulate(
+      only: [],
+      () => tasks.map(names, name => send(name, "SEND {name} 1 7 x\nWATERMARK {name} 1 8")),
+    )
+    expect send("audit", "READ start 9") == "OK 3\n7:a:1 x\n7:b:1 x\n7:c:1 x"
+  })
+}
+
+test "when two connections use one sequence number at once, only one message is confirmed" {
+  with_server(() => {
+    expect send("web", "JOIN web") == "OK active 0 0"
+    replies = simulate(only: [], () => tasks.map_index(2, i => send("web-{i}", "SEND web 1 {i} x")))
+    expect replies.sorted() == ["ERR conflict", "OK timeline"]
+  })
+}
+
+// ## Failures
+
+test "nothing is published by a watermark that couldn't be saved" {
+  with_server(() => {
+    expect send("web", "JOIN web\nSEND web 1 10 x").ends_with("OK timeline")
+    set_disk_fault(:full)
+    expect send("web", "WATERMARK web 1 20") == "ERR unavailable"
+    expect send("audit", "READ start 9") == "OK 0"
+
+    set_disk_fault(:ok)
+    expect send("web-again", "WATERMARK web 1 20") == "OK active 1 20"
+    expect send("audit", "READ start 9") == "OK 1\n10:web:1 x"
+  })
+}
+
+// This runs many times, with a crash, a power loss, a full disk or a failed sync at each write.
+test "whatever fails, what was confirmed or read is kept, and a retry stores nothing twice" {
+  with_server(() => {
+    expect send("setup", "JOIN db\nJOIN web") == "OK active 0 0\nOK active 0 0"
+    upload = "SEND web 1 20 y\nSEND web 2 10 x\nWATERMARK web 2 30\nIDLE db"
+    follow_up = "SEND db 1 15 z\nCOMMIT audit 10:web:2"
+    confirmation = "OK timeline\nOK timeline\nOK active 2 30\nOK idle"
+    (timeline, late) = ("OK 2\n10:web:2 x\n20:web:1 y", "OK 1\n1 15:db:1 z")
+
+    (was_published, last_replies) = simulate(() => {
+      (reply, seen) = tasks.all(() => send("web", upload), () => send("audit", "READ start 9 1000"))
+      is_published = reply.starts_with(confirmation) or seen == timeline
+      (is_published, if is_published { send("db", follow_up) } else { "" })
+    })
+
+    if was_published { expect send("check", "READ start 9") == timeline }
+    if last_replies.starts_with("OK late") { expect send("check", "LATE 0 9") == late }
+    if last_replies.ends_with("\nOK") { expect send("check", "POSITION audit") == "OK 10:web:2" }
+
+    expect send("retry", upload).starts_with(confirmation)
+    expect send("retry", follow_up) == "OK late\nOK"
+    power_loss()
+    start([])
+    expect send("replay", "READ start 9") == timeline
+    expect send("replay", "LATE 0 9") == late
+    expect send("replay", "POSITION audit") == "OK 10:web:2"
+    expect send("replay", "BLOCKER") == "OK 30 web 30"
   })
 }
