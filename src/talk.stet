@@ -20,6 +20,8 @@ pub const options: listener.Options = listener.Options {
   idle_timeout: 5m,
   request_read_timeout: 30s,
   shutdown_timeout: 4s,
+  files_per_connection: 0,
+  memory_per_connection: 512 << 10,  // enough for the largest page, if its client is slow to read
 }
 
 pub fn handle_connection(edit connection: listener.Connection) {

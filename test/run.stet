@@ -1,0 +1,104 @@
+// Tries the built server with real sockets and a real disk. Producers upload a backlog at once,
+// with the largest names and payloads. It's all published by one IDLE, and replayed after a kill.
+import exec
+import net
+import settings
+import tasks
+import server/listener
+
+const producer_count = 8
+const messages_each = 10_000
+const batch_size = 500
+
+fn name_of(producer: Int) -> Text { producer.zero_pad(64) }
+
+// Each producer sends its latest time first, and every time is a tie between all of them.
+fn sequence_at(time: Int) -> Int { messages_each - time }
+
+fn payload_at(time: Int) -> Text {
+  if time % 200 == 0 { "x".repeat(64 << 10) } else { "event at {time}" }
+}
+
+fn with_client(port: net.Port, work: fn(edit listener.Connection) fails listener.EndReason) {
+  socket = net.connect("127.0.0.1", port)
+  var client = listener.wrap_outgoing(socket.id(), 60s)
+  work(edit client)
+}
+
+fn next_line(edit client: listener.Connection) -> Text { client.read_line(1 << 20).utf8_lossy() }
+
+fn check_line(edit client: listener.Connection, expected: Str) {
+  line = next_line(edit client)
+  if line != expected {
+    panic("got {line.first_bytes(200)}, not {expected.first_bytes(200)}")
+  }
+}
+
+fn check_reply(edit client: listener.Connection, request: Str, expected: Str) {
+  client.send("{request}\n")
+  check_line(edit client, expected)
+}
+
+fn upload(edit client: listener.Connection, name: Str) {
+  check_reply(edit client, "JOIN {name}", "OK active 0 0")
+  var batch = ""
+  for time in reverse 0..messages_each {
+    batch.add("SEND {name} {sequence_at(time)} {time} {payload_at(time)}\n")
+    if time % batch_size == 0 {
+      client.send(replace(edit batch, ""))
+      for _ in 0..batch_size { check_line(edit client, "OK timeline") }
+    }
+  }
+
+  promise = "{messages_each} {messages_each}"
+  check_reply(edit client, "WATERMARK {name} {promise}", "OK active {promise}")
+}
+
+fn check_timeline(edit client: listener.Connection) {
+  var position = "start", left_in_page = 0
+  for time in 0..messages_each {
+    for producer in 0..producer_count {
+      if left_in_page == 0 {
+        client.send("READ {position} 5000\n")
+        left_in_page = next_line(edit client).trim_prefix("OK ").to_int() else panic("no page")
+        if not 1 <= left_in_page <= 1_000 { panic("a page has {left_in_page} lines") }
+      }
+
+      position = "{time}:{name_of(producer)}:{sequence_at(time)}"
+      check_line(edit client, "{position} {payload_at(time)}")
+      left_in_page -= 1
+    }
+  }
+
+  check_reply(edit client, "READ {position} 1", "OK 0")
+}
+
+fn start_server(port: net.Port) -> exec.Child {
+  program = Env.get("PROGRAM") else panic("PROGRAM isn't set")
+  command = exec.any_program(program, ["--listen", "127.0.0.1:{port}"])
+  :started(server) = exec.start(command, exec.Start { output: :pipe, error: :inherit })
+    else panic("the server didn't start")
+  if Exec.stream(server, :output)?.next() is none { panic("the server didn't start") }
+  server
+}
+
+fn main() {
+  port = settings.port("PORT") else panic("PORT isn't set")
+  server = start_server(port)
+  with_client(port, client => check_reply(edit client, "JOIN slow", "OK active 0 0"))
+  _ = tasks.map_index(producer_count, producer => {
+    with_client(port, client => upload(edit client, name_of(producer)))
+  })
+
+  with_client(port, client => {
+    check_reply(edit client, "BLOCKER", "OK 0 slow 0")
+    check_reply(edit client, "READ start 1", "OK 0")
+    check_reply(edit client, "IDLE slow", "OK idle 0 0")
+    check_timeline(edit client)
+  })
+
+  if exec.stop(server, :kill, 10s) is not :killed(_) { panic("the server wasn't killed") }
+  restarted = start_server(port)
+  with_client(port, client => check_timeline(edit client))
+  if exec.stop(restarted, :term, 30s) is not :exited(0) { panic("the server didn't stop cleanly") }
+}
