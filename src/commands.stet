@@ -4,8 +4,12 @@ import ./state { State }
 
 // Returns a line for each command. One that's rejected has edited nothing, so the rest still run.
 pub fn run_all(edit state: State, batch: [Command]) -> Text {
+  claim state.follows(old state)
+
   var replies = List<Text>()
   for command in batch {
+    invariant state.follows(old state)
+
     replies.push(run(edit state, command) catch reason { reason.reply() })
   }
 
@@ -13,6 +17,9 @@ pub fn run_all(edit state: State, batch: [Command]) -> Text {
 }
 
 fn run(edit state: State, command: Command) -> Text {
+  claim if fails { identical(state, old state) }
+  claim state.follows(old state)
+
   match command {
     :join(name) => "OK {state.join(name).summary()}"
     :send(message) => "OK {state.receive(message).name}"

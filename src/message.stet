@@ -30,6 +30,12 @@ pub data Position { time: MessageTime, producer: Name, sequence: Sequence }
 
 pub Position is Ordered
 
+pub proof fn positions_go_by_time_then_name_then_sequence(a: Position, b: Position) {
+  claim if a.time < b.time { a < b }
+  claim if a.time == b.time and a.producer < b.producer { a < b }
+  claim if a.time == b.time and a.producer == b.producer { (a < b) == (a.sequence < b.sequence) }
+}
+
 pub fn Position.text(self) -> Text { "{@time}:{@producer}:{@sequence}" }
 
 pub data Message { position: Position, payload: Payload }

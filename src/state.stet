@@ -53,19 +53,27 @@ pub fn State.new() -> State { State {} }
 pub State is saved_state.Stored {
   // This runs after every change, and nothing is saved if a rule is broken.
   fn rules(before: State, after: State, edit tx: saved_state.Tx) {
-    tx.guard_rule("the frontier never goes back", after.frontier >= before.frontier)
+    kept_frontier_advances =
+      tx.keeps_rule("the frontier never goes back", after.frontier >= before.frontier)
+    proved require kept_frontier_advances
 
     timeline_is_fixed = after.log.all_changes(
       before.log,
       (position, old_entry, _) => old_entry is none and position.time >= before.frontier,
     )
-    tx.guard_rule("the log only gains messages, at times that weren't published", timeline_is_fixed)
+    kept_timeline_is_fixed = tx.keeps_rule(
+      "the log only gains messages, at times that weren't published",
+      timeline_is_fixed,
+    )
+    proved require kept_timeline_is_fixed
 
     late_is_late = after.late.all_changes(
       before.late,
       (position, old_entry, _) => old_entry is none and position.time < after.frontier,
     )
-    tx.guard_rule("the late queue only gains messages, at times that are published", late_is_late)
+    kept_late_is_late =
+      tx.keeps_rule("the late queue only gains messages, at times that are published", late_is_late)
+    proved require kept_late_is_late
 
     commits_advance = after.consumers.all_changes(before.consumers, (_, old_row, new_row) => {
       consumer = new_row else return false
@@ -73,8 +81,36 @@ pub State is saved_state.Stored {
       after.is_published(consumer.committed)
     })
 
-    tx.guard_rule("a consumer only moves forward, to a published message", commits_advance)
+    kept_commits_advance =
+      tx.keeps_rule("a consumer only moves forward, to a published message", commits_advance)
+    proved require kept_commits_advance
   }
+}
+
+// What `rules` asks of a change, said of every row. Each command claims it, and it carries over
+// from one command to the next, so it holds of a whole batch.
+pub spec fn State.follows(self, before: State) -> Bool {
+  log_only_grew = every position: Position {
+    identical(@log.row(position), before.log.row(position))
+      or (before.log.row(position) is none and position.time >= before.frontier)
+  }
+
+  late_only_grew = every position: Position {
+    identical(@late.row(position), before.late.row(position))
+      or (before.late.row(position) is none and position.time < @frontier)
+  }
+
+  commits_advanced = every name: Name {
+    identical(@consumers.row(name), before.consumers.row(name))
+      or (@consumers.row(name) is some(consumer)
+        and consumer.committed.time < @frontier
+        and @log.row(consumer.committed) is not none
+        and if before.consumers.row(name) is some(previous) {
+          previous.committed <= consumer.committed
+        })
+  }
+
+  @frontier >= before.frontier and log_only_grew and late_only_grew and commits_advanced
 }
 
 // ## Producers
@@ -94,6 +130,9 @@ pub fn State.join(edit self, name: Name) -> Producer {
 // Records a promise about the producer's messages after its first `sent`. Those have to be stored
 // already, or the promise could shut out one that is still to be retried.
 pub fn State.promise(edit self, name: Name, sent: Int, watermark: Time) -> Producer {
+  claim if succeeds { @has_advanced_from(old @frontier) } else { identical(self, old self) }
+  claim @follows(old self)
+
   known = @producer(name)
   if sent > known.received { fail Rejection.gap }
   updated = Producer { ..known, watermark: max(known.watermark, watermark) }
@@ -103,27 +142,83 @@ pub fn State.promise(edit self, name: Name, sent: Int, watermark: Time) -> Produ
 }
 
 pub fn State.set_status(edit self, name: Name, status: Status) -> Producer {
+  claim if succeeds { @has_advanced_from(old @frontier) } else { identical(self, old self) }
+  claim @follows(old self)
+
   updated = Producer { ..@producer(name), status }
   @producers.put(name, updated)
   @publish()
   updated
 }
 
+spec fn State.all_active_have_passed(self, time: Int) -> Bool {
+  every name: Name {
+    if @producers.row(name) is some(row) and row.status is :active { row.watermark >= time }
+  }
+}
+
+spec fn State.has_active_producer(self) -> Bool {
+  any name: Name { @producers.row(name) is some(row) and row.status is :active }
+}
+
+// The frontier has gone from `previous` as far as the active producers allow, and no further.
+spec fn State.has_advanced_from(self, previous: Int) -> Bool {
+  if not @has_active_producer() { return @frontier == previous }
+  is_allowed = @frontier == previous or @all_active_have_passed(@frontier)
+  @frontier >= previous and is_allowed and not @all_active_have_passed(@frontier + 1)
+}
+
 // Returns the active producer with the lowest watermark, and of several, the first by name.
 pub fn State.blocker(self) -> (Name, Producer)? {
+  claim if result is some((name, slowest)) {
+    @producers.row(name) == some(slowest)
+      and slowest.status is :active
+      and @all_active_have_passed(slowest.watermark)
+  } else {
+    not @has_active_producer()
+  }
+
   @producers.all_by(it => it.active).limit(1).to_list().first()
 }
 
 // A producer that has just joined or resumed may be behind the frontier, which then stands still.
 fn State.publish(edit self) {
+  claim @has_advanced_from(old @frontier)
+
   (_, slowest) = @blocker() else return
   @frontier = max(@frontier, slowest.watermark)
 }
 
 // ## Messages
 
+spec fn State.has_used_sequence(self, position: Position) -> Bool {
+  @producers.row(position.producer) is some(sender) and position.sequence <= sender.received
+}
+
 // Stores a producer's next message. Sending a stored message again changes nothing.
 pub fn State.receive(edit self, message: Message) -> Destination {
+  // A message that's confirmed is stored where the reply says.
+  claim if succeeds {
+    match result {
+      :timeline => @log.row(message.position)?.payload == message.payload
+      :late => @late.row(message.position)?.payload == message.payload
+    }
+  }
+
+  // A producer's next message is taken if it keeps the promise, or is an idle producer's late one.
+  // It's late exactly if its time has been published.
+  claim if (old self).producers.row(message.position.producer) is some(known)
+      and message.position.sequence == known.received + 1 {
+    is_late = message.position.time < old @frontier
+    is_welcome = message.position.time >= known.watermark or (known.status is :idle and is_late)
+    if is_welcome { succeeds and (result is :late) == is_late } else { fails }
+  }
+
+  // Its sequence number is then used up, and a used number never stores anything.
+  claim if succeeds { @has_used_sequence(message.position) }
+  claim if fails or (old self).has_used_sequence(message.position) { identical(self, old self) }
+  claim @follows(old self)
+
   Message { position, payload } = message
   sender = @producer(position.producer)
   if position.sequence <= sender.received { return @find(message) else fail Rejection.conflict }
@@ -153,6 +248,22 @@ fn State.is_published(self, position: Position) -> Bool {
 
 // Returns up to `count` of the published messages that follow `after`, or the first ones.
 pub fn State.read_timeline(self, after: Position?, count: Int) -> List<Message> {
+  // A consumer is never shown a message that's still in the buffer.
+  claim if succeeds {
+    every shown in result {
+      shown.position.time < @frontier and @log.row(shown.position)?.payload == shown.payload
+    }
+  }
+
+  // A page never goes backward, within itself or from the one before it.
+  claim if succeeds {
+    every i in 1..result.size { result[i - 1].position < result[i].position }
+  }
+
+  tested claim if succeeds and after is some(last) {
+    every shown in result { last < shown.position }
+  }
+
   if after is some(position) and not @is_published(position) { fail Rejection.unpublished }
 
   var page = List<Message>(), size = 0
