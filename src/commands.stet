@@ -8,6 +8,7 @@ pub fn run_all(edit state: State, batch: [Command]) -> Text {
 
   var replies = List<Text>()
   for command in batch {
+    // The store compares only the two ends of a batch, so the rules have to carry through it.
     invariant state.follows(old state)
 
     replies.push(run(edit state, command) catch reason { reason.reply() })
