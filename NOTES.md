@@ -13,3 +13,16 @@
 4. A message that the server confirmed is kept exactly once, through retries and crashes.
 5. An idle producer's message goes to the late queue if its time has been published, and only then.
 6. My committed position is always a published one, and never moves back.
+
+## Other rules
+- A message at exactly a watermark's time is still allowed, so that time isn't published yet.
+- A message that's earlier than its producer's own watermark is refused, unless the producer is idle and the time is published.
+- A refused message doesn't use up its sequence number. Messages and watermarks that count it get `ERR gap` until the producer fills that number.
+- A watermark that's lower than the last one is confirmed and ignored, so an upload can be replayed whole.
+- Only `RESUME` makes an idle producer active. Its messages and watermarks are taken meanwhile.
+- A new producer's watermark is 0. One that joins or resumes behind the frontier holds it still until it catches up, and its messages from before the frontier are late. So join every producer before the first watermark.
+- Names are compared by their bytes. If several producers have the lowest watermark, `BLOCKER` names the first.
+- A consumer replays by reading from an earlier position, since it can't commit one. Positions in the late queue aren't committed.
+- A waiting read is answered early if the server is stopping or the client closes its sending side.
+- Nothing is ever deleted. There's room for 100,000 producers and 100,000 consumers, and for as many messages as the disk holds.
+- A connection is closed after five minutes of silence. That doesn't make its producer idle.
