@@ -65,7 +65,7 @@ These are about the stored state, and assume that the store library works as doc
 - A committed position is a published message's, and never moves back.
 - A rejected command changes nothing.
 
-The rest is only tested. That includes parsing and the wording of replies, that each request calls the right function, that paging skips and repeats nothing, that a retry gets its first reply, waiting reads, and that confirmed writes survive crashes and disk faults. The tests compare the server with a slow model, simulate races and failures, and load the built program.
+The rest is only tested. That includes parsing and the wording of replies, that each request calls the right function, that a producer's watermark, status and count are recorded as asked, that paging skips and repeats nothing, that a retry gets its first reply, waiting reads, and that confirmed writes survive crashes and disk faults. The tests compare the server with a slow model, simulate races and failures, and load the built program.
 
 ## The code
 
