@@ -1,5 +1,6 @@
 // These tests run the real main on a simulated network, disk and clock.
 import tasks
+import server/fakes
 import server/scenarios {
   checkpoint, close, power_loss, send_sigterm, set_disk_fault, start, wait, write_bytes,
 }
@@ -125,6 +126,17 @@ test "a shutdown answers a waiting read" {
     begin_waiting_read()
     send_sigterm()
     expect receive("audit") == "OK 0\n"
+  })
+}
+
+test "every waiting read is answered early once its client has closed its sending side" {
+  with_server(() => {
+    reads = each(1, 3)
+    started = Clock.monotonic()
+    requests = "READ start 9 30000\n".repeat(reads)
+    (replies, ended) = fakes.send_request(8090, requests, half_close: true, read_delay_ms: 0)
+    expect replies == "OK 0\n".repeat(reads)
+    expect ended - started < 1s
   })
 }
 

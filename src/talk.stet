@@ -25,10 +25,12 @@ pub const options: listener.Options = listener.Options {
 }
 
 pub fn handle_connection(edit connection: listener.Connection) {
+  // The listener reports a client's close to just one wait, and more reads may be queued behind it.
+  var has_peer_closed = false
   loop {
     connection.mark_idle()  // A shutdown doesn't wait for a connection that is between requests.
     line = connection.read_line(protocol.max_line_size)
-    reply = respond(edit connection, line) catch e {
+    reply = respond(edit connection, line, edit has_peer_closed) catch e {
       match e {
         // The client may be speaking another protocol, so its later lines mustn't run as commands.
         Rejection(:syntax) => return connection.send("ERR syntax\n")
@@ -45,7 +47,7 @@ pub fn handle_connection(edit connection: listener.Connection) {
   }
 }
 
-fn respond(edit connection: listener.Connection, line: [u8]) -> Text {
+fn respond(edit connection: listener.Connection, line: [u8], edit has_peer_closed: Bool) -> Text {
   match protocol.parse(line) {
     :command(command) => {
       batch = read_batch(edit connection, command)
@@ -53,7 +55,7 @@ fn respond(edit connection: listener.Connection, line: [u8]) -> Text {
     }
     :query(query) => answer(query)
     :waiting_read(after, count, timeout) => {
-      wait_for_message(edit connection, after, timeout)
+      wait_for_message(edit connection, after, timeout, edit has_peer_closed)
       answer(:timeline(after, count))
     }
   }
@@ -65,10 +67,15 @@ fn answer(query: Query) -> Text {
 
 // Waits until the timeline goes on past `after`. It gives up early if the client hangs up or the
 // server is stopping.
-fn wait_for_message(edit connection: listener.Connection, after: Position?, timeout: Duration) {
+fn wait_for_message(
+  edit connection: listener.Connection,
+  after: Position?,
+  timeout: Duration,
+  edit has_peer_closed: Bool,
+) {
   deadline = Clock.monotonic() + timeout
   connection.flush()
-  while Clock.monotonic() < deadline and not listener.is_draining() {
+  while Clock.monotonic() < deadline and not has_peer_closed and not listener.is_draining() {
     (frontier, has_message) = store.read_state(
       database.state(),
       state => (state.frontier, not state.read_timeline(after, 1).is_empty()),
@@ -77,7 +84,7 @@ fn wait_for_message(edit connection: listener.Connection, after: Position?, time
 
     news = database.watch(state => state.frontier > frontier)
     pause = min(deadline - Clock.monotonic(), shutdown_check_interval)
-    if connection.wait_for(news.key, pause, () => news.is_due()) is :peer_closed { return }
+    has_peer_closed = connection.wait_for(news.key, pause, () => news.is_due()) is :peer_closed
   }
 }
 
