@@ -25,4 +25,4 @@
 - A consumer replays by reading from an earlier position, since it can't commit one. Positions in the late queue aren't committed.
 - A waiting read is answered early if the server is stopping or the client closes its sending side.
 - Nothing is ever deleted. There's room for 100,000 producers and 100,000 consumers, and for as many messages as the disk holds.
-- A connection is closed after five minutes of silence. That doesn't make its producer idle.
+- A connection is closed after five minutes of silence, or if one line takes 30 seconds to arrive. That doesn't make its producer idle.

@@ -188,6 +188,21 @@ test "a page of large messages ends early, and the next one has the rest" {
   expect send(edit state, "LATE 4 9") == "OK 1\n5 1:a:10 {payload}"
 }
 
+test "a page ends at 1,000 lines, and the next one has the rest" {
+  var state = state_after(["JOIN a", "JOIN b", "IDLE b"])
+  for number in 1..=1_001 { _ = send(edit state, "SEND a {number} 1 x") }
+  _ = send(edit state, "WATERMARK a 1001 2")
+  for number in 1..=1_001 { _ = send(edit state, "SEND b {number} 1 y") }
+
+  timeline = List.filled_by(1_000, i => "1:a:{i + 1} x").join("\n")
+  expect send(edit state, "READ start 1001") == "OK 1000\n{timeline}"
+  expect send(edit state, "READ 1:a:1000 1001") == "OK 1\n1:a:1001 x"
+
+  late = List.filled_by(1_000, i => "{i + 1} 1:b:{i + 1} y").join("\n")
+  expect send(edit state, "LATE 0 1001") == "OK 1000\n{late}"
+  expect send(edit state, "LATE 1000 1001") == "OK 1\n1001 1:b:1001 y"
+}
+
 test "each consumer commits its own position, which is published and only moves forward" {
   var state = state_with_idle_db()
   for line in ["SEND db 1 40 w", "SEND db 2 50 x", "SEND db 3 50 y", "SEND db 4 60 z"] {

@@ -94,6 +94,32 @@ test "a line that's too long closes the connection" {
 // Returns what arrives on the named connection within a tenth of a second.
 fn receive(connection: Str) -> Text { write_bytes(connection, "", 100ms).bytes().utf8_lossy() }
 
+fn is_closed(connection: Str) -> Bool { write_bytes(connection, "", 100ms).is_closed() }
+
+test "a connection is closed after five minutes of silence, and its producer stays active" {
+  with_server(() => {
+    expect send("web", "JOIN web") == "OK active 0 0"
+    wait(299s)
+    expect send("web", "JOIN web") == "OK active 0 0"
+
+    wait(299s)
+    expect not is_closed("web")
+    wait(2s)
+    expect is_closed("web")
+    expect send("operator", "BLOCKER") == "OK 0 web 0"
+  })
+}
+
+test "a connection is closed if a line takes 30 seconds to arrive, however it trickles in" {
+  with_server(() => {
+    expect write_bytes("web", "JOIN", 15s).bytes() == ""
+    expect not write_bytes("web", " web", 14s).is_closed()
+    wait(2s)
+    expect is_closed("web")
+    expect send("operator", "PRODUCERS") == "OK 0"
+  })
+}
+
 fn begin_waiting_read() {
   expect send("audit", "POSITION audit\nREAD start 9 30000") == "OK start"
 }
@@ -118,6 +144,16 @@ test "a waiting read gets an empty page when its time is up" {
     expect receive("audit") == ""
     wait(1s)
     expect receive("audit") == "OK 0\n"
+  })
+}
+
+test "the longest wait is served in full, and the requests behind it are then answered" {
+  with_server(() => {
+    expect send("audit", "POSITION audit\nREAD start 9 60000\nBLOCKER") == "OK start"
+    wait(59s)
+    expect receive("audit") == ""
+    wait(1s)
+    expect receive("audit") == "OK 0\nOK 0\n"
   })
 }
 
@@ -191,7 +227,9 @@ test "nothing is published by a watermark that couldn't be saved" {
   with_server(() => {
     expect send("web", "JOIN web\nSEND web 1 10 x").ends_with("OK timeline")
     set_disk_fault(:full)
-    expect send("web", "WATERMARK web 1 20") == "ERR unavailable"
+    reply = write_bytes("web", "WATERMARK web 1 20\n", 10s)
+    expect reply.bytes() == "ERR unavailable\n"
+    expect reply.is_closed()
     expect send("audit", "READ start 9") == "OK 0"
 
     set_disk_fault(:ok)

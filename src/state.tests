@@ -1,3 +1,8 @@
+test "there's room for 100,000 producers and 100,000 consumers" {
+  state = State.new()
+  expect state.producers.max_rows == 100_000 and state.consumers.max_rows == 100_000
+}
+
 test "only a new producer counts against the quota" {
   var state = State { producers: store.Table(max_rows: 1) }
   _ = state.join("a")
