@@ -15,3 +15,23 @@ fn respond(edit state: State, line: Str) -> Text {
 pub fn send(edit state: State, line: Str) -> Text {
   respond(edit state, line) catch reason { reason.reply() }
 }
+
+// Like `send`, but consecutive commands run as one batch, as they do if a client pipelines them.
+pub fn send_batch(edit state: State, lines: [Text]) -> Text {
+  var replies = List<Text>(), batch = List<protocol.Command>()
+  for line in lines {
+    if protocol.parse(line) is :command(command) {
+      batch.push(command)
+      continue
+    }
+
+    if not batch.is_empty() {
+      replies.push(commands.run_all(edit state, replace(edit batch, [])))
+    }
+
+    replies.push(send(edit state, line))
+  }
+
+  if not batch.is_empty() { replies.push(commands.run_all(edit state, batch)) }
+  replies.join("\n")
+}

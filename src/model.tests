@@ -1,105 +1,248 @@
-// Compares the server's replies with a slow model, written from SPEC.md and NOTES.md. Unlike the
-// server, the model moves each message from a buffer to the end of a list when it's published.
-import ./helpers { send }
+// Compares the server's replies with a slow model, written from SPEC.md, NOTES.md and README.md.
+// Unlike the server, the model moves each message from a buffer to the end of a list when it's
+// published.
+import ./helpers { send_batch }
+import ./message { MessageTime, Payload }
 import ./state { State }
 
 type Who = a | b | c
-type SmallTime = Int where 0 <= it <= 12
+type Count = Int where 1 <= it <= 4
+
+// A step picks one of its story's 13 times, so they often tie, however large they are.
+type TimeChoice = Int where 0 <= it <= 12
+
+// Picks a position: a published message's, any stored message's, or a made-up one.
+type Place = published(u8) | stored(u8) | made_up(Who, TimeChoice)
 
 type Step =
-  | send(Who, SmallTime)
+  | send(Who, TimeChoice, Payload)
+  | skip_a_number(Who, TimeChoice)
   | retry(u8)
-  | watermark(Who, SmallTime)
+  | reuse_for_time(u8, TimeChoice)
+  | reuse_for_payload(u8, Payload)
+  | watermark(Who, TimeChoice)
+  | miscounted_watermark(Who, TimeChoice, sent: Count)
   | join(Who)
   | idle(Who)
   | resume(Who)
+  | commit(Who, Place)
+  | read(Place?, Count)
+  | read_late(after: Count, Count)
 
-data Event { time: Int, name: Text, number: Int }
+// The steps of a batch are sent together.
+pub type Story { times: [MessageTime; 6], batches: List<List<Step>> }
 
-fn Event.request(self) -> Text { "SEND {@name} {@number} {@time} from {@name}" }
-fn Event.line(self) -> Text { "{@time}:{@name}:{@number} from {@name}" }
+// A request, and the reply that the server should give.
+pub data Exchange { request: Text, reply: Text }
 
-data Source { name: Text, is_active: Bool = true, sent: Int = 0, promised: Int = 0 }
+data Event { time: Int, name: Text, number: Int, payload: Text = "" }
 
-fn Source.reply(self) -> Text {
-  "OK {if @is_active { "active" } else { "idle" }} {@sent} {@promised}"
+fn Event.request(self) -> Text { "SEND {@name} {@number} {@time} {@payload}" }
+fn Event.position(self) -> Text { "{@time}:{@name}:{@number}" }
+fn Event.line(self) -> Text { "{@position()} {@payload}" }
+
+data Source { is_active: Bool = true, sent: Int = 0, promised: Int = 0 }
+
+fn Source.line(self) -> Text {
+  "{if @is_active { "active" } else { "idle" }} {@sent} {@promised}"
 }
 
 type Model {
-  sources: Map<Who, Source> = Map(),
+  times: List<Int>,
+  sources: Map<Text, Source> = Map(),
   passed: Int = 0,
   buffer: List<Event> = [],
   published: List<Event> = [],
   late: List<Event> = [],
+  commits: Map<Text, Int> = Map(),  // Each consumer's index in `published`.
 }
 
-// Takes a step, and returns its request and the reply that the server should give.
-fn Model.take_step(edit self, step: Step) -> (Text, Text)? {
-  match step {
-    :join(who) =>
-      ("JOIN {who.name}", @sources.get_or_insert(who, Source { name: who.name }).reply())
-    :idle(who) | :resume(who) => {
-      edit source = @sources.get(who) else return none
-      source.is_active = step is :resume(_)
-      ("{if source.is_active { "RESUME" } else { "IDLE" }} {who.name}", source.reply())
-    }
-    :watermark(who, time) => {
-      edit source = @sources.get(who) else return none
-      if time > source.promised { source.promised = time }
-      ("WATERMARK {who.name} {source.sent} {time}", source.reply())
-    }
-    :send(who, time) => {
-      edit source = @sources.get(who) else return none
-      event = Event { time, name: who.name, number: source.sent + 1 }
-      is_excused = not source.is_active and time < @passed
-      if time < source.promised and not is_excused { return (event.request(), "ERR promise") }
-      source.sent += 1
-      if time < @passed { @late.push(event) } else { @buffer.push(event) }
-      @confirmation(event)
-    }
-    :retry(choice) => {
-      events = @buffer + @published + @late
-      if events.is_empty() { none } else { @confirmation(events[choice % events.size]) }
-    }
+// ## What the server should do
+
+fn Model.stored(self) -> List<Event> { @buffer + @published + @late }
+
+fn Model.send(edit self, event: Event) -> Text {
+  edit source = @sources.get(event.name) else return "ERR unknown"
+  if event.number > source.sent + 1 { return "ERR gap" }
+  if event.number == source.sent + 1 {
+    is_excused = not source.is_active and event.time < @passed
+    if event.time < source.promised and not is_excused { return "ERR promise" }
+    source.sent += 1
+    if event.time < @passed { @late.push(event) } else { @buffer.push(event) }
   }
+
+  if not @stored().has(event) { return "ERR conflict" }
+  if @late.has(event) { "OK late" } else { "OK timeline" }
 }
 
-fn Model.confirmation(self, event: Event) -> (Text, Text) {
-  (event.request(), if @late.has(event) { "OK late" } else { "OK timeline" })
+fn Model.watermark(edit self, name: Str, sent: Int, time: Int) -> Text {
+  edit source = @sources.get(name) else return "ERR unknown"
+  if sent > source.sent { return "ERR gap" }
+  if time > source.promised { source.promised = time }
+  "OK {source.line()}"
 }
 
-fn Model.active(self) -> List<Source> { @sources.values().filter(source => source.is_active) }
+fn Model.set_active(edit self, name: Str, is_active: Bool) -> Text {
+  edit source = @sources.get(name) else return "ERR unknown"
+  source.is_active = is_active
+  "OK {source.line()}"
+}
+
+// Returns the active producers' promises and names, slowest first.
+fn Model.promises(self) -> List<(Int, Text)> {
+  var promises = List<(Int, Text)>()
+  for name, source in @sources {
+    if source.is_active { promises.push((source.promised, name)) }
+  }
+
+  promises.sorted()
+}
 
 fn Model.publish(edit self) {
-  while not @active().is_empty() and @active().all(source => source.promised > @passed) {
-    time = @passed
-    due = @buffer.filter(event => event.time == time)
-    @published += due.sorted_by(event => (event.name[..], event.number))
-    @buffer.retain(event => event.time != time)
-    @passed += 1
-  }
+  (promised, _) = @promises().first() else return
+  if promised > @passed { @passed = promised }
+  due = @buffer.filter(event => event.time < promised)
+  @published += due.sorted_by(event => (event.time, event.name[..], event.number))
+  @buffer.retain(event => event.time >= promised)
 }
 
-fn Model.blocker(self) -> Text {
-  active = @active()
-  slowest = active.min_by(source => (source.promised, source.name[..])) else return "OK {@passed}"
-  "OK {@passed} {slowest.name} {slowest.promised}"
+fn Model.index_of(self, position: Str) -> Int? {
+  @published.find_where(event => event.position() == position)
+}
+
+fn Model.commit(edit self, name: Str, position: Str) -> Text {
+  index = @index_of(position) else return "ERR unpublished"
+  if @commits.get(name) is some(previous) and index < previous { return "ERR backward" }
+  @commits[name] = index
+  "OK"
 }
 
 fn listing(lines: [Text]) -> Text { "OK {lines.size}{lines.map(line => "\n{line}").join("")}" }
 
-test "the server agrees with the model after every step" (steps: List<Step>) {
-  var state = State.new(), model = Model {}
+fn Model.read(self, after: Str, count: Int) -> Exchange {
+  request = "READ {after} {count}"
+  last = if after == "start" { some(-1) } else { @index_of(after) }
+  first = (last else return Exchange { request, reply: "ERR unpublished" }) + 1
+  lines = @published[first..].first_items(count).map(event => event.line())
+  Exchange { request, reply: listing(lines) }
+}
+
+fn Model.read_late(self, after: Int, count: Int) -> Exchange {
+  lines = List.filled_by(@late.size, i => "{i + 1} {@late[i].line()}")
+  page = lines[min(after, lines.size)..].first_items(count)
+  Exchange { request: "LATE {after} {count}", reply: listing(page) }
+}
+
+// Returns the requests that show all of the state.
+fn Model.inspection(self) -> List<Exchange> {
+  blocker = @promises().first().map(((promised, name)) => " {name} {promised}") else ""
+  producers = @sources.map((name, source) => "{name} {source.line()}").sorted()
+  positions = Who.all.map(who => {
+    position = @commits.get(who.name).map(index => @published[index].position()) else "start"
+    Exchange { request: "POSITION {who.name}", reply: "OK {position}" }
+  })
+
+  positions + [
+    Exchange { request: "BLOCKER", reply: "OK {@passed}{blocker}" },
+    Exchange { request: "PRODUCERS", reply: listing(producers) },
+    @read("start", 999),
+    @read_late(0, 999),
+  ]
+}
+
+// ## From steps to requests
+
+fn pick(events: [Event], choice: u8) -> Event? {
+  if events.is_empty() { none } else { events[choice % events.size] }
+}
+
+fn Model.sent_by(self, who: Who) -> Int { @sources.get(who.name)?.sent else 0 }
+
+fn Model.next_event(self, who: Who, time: TimeChoice) -> Event {
+  Event { time: @times[time], name: who.name, number: @sent_by(who) + 1 }
+}
+
+fn Model.position_at(self, place: Place) -> Text? {
+  event = try match place {
+    :published(choice) => pick(@published, choice)
+    :stored(choice) => pick(@stored(), choice)
+    :made_up(who, time) => some(Event { time: @times[time], name: who.name, number: 1 })
+  }
+
+  event.position()
+}
+
+fn Model.send_step(edit self, event: Event) -> Exchange {
+  Exchange { request: event.request(), reply: @send(event) }
+}
+
+fn Model.watermark_step(edit self, name: Str, sent: Int, time: Int) -> Exchange {
+  Exchange { request: "WATERMARK {name} {sent} {time}", reply: @watermark(name, sent, time) }
+}
+
+// Returns none if the step picks from a list that's still empty.
+fn Model.take_step(edit self, step: Step) -> Exchange? {
+  match step {
+    :send(who, time, payload) => @send_step(Event { ..@next_event(who, time), payload })
+    :skip_a_number(who, time) =>
+      @send_step(Event { ..@next_event(who, time), number: @sent_by(who) + 2 })
+    :retry(choice) => @send_step(try pick(@stored(), choice))
+    :reuse_for_time(choice, time) =>
+      @send_step(Event { ..try pick(@stored(), choice), time: @times[time] })
+    :reuse_for_payload(choice, payload) =>
+      @send_step(Event { ..try pick(@stored(), choice), payload })
+    :watermark(who, time) => @watermark_step(who.name, @sent_by(who), @times[time])
+    :miscounted_watermark(who, time, sent) => @watermark_step(who.name, sent, @times[time])
+    :join(who) => {
+      source = @sources.get_or_insert(who.name, Source {})
+      Exchange { request: "JOIN {who.name}", reply: "OK {source.line()}" }
+    }
+    :idle(who) => Exchange { request: "IDLE {who.name}", reply: @set_active(who.name, false) }
+    :resume(who) => Exchange { request: "RESUME {who.name}", reply: @set_active(who.name, true) }
+    :commit(who, place) => {
+      position = try @position_at(place)
+      Exchange { request: "COMMIT {who.name} {position}", reply: @commit(who.name, position) }
+    }
+    :read(none, count) => @read("start", count)
+    :read(some(place), count) => @read(try @position_at(place), count)
+    :read_late(after, count) => @read_late(after, count)
+  }
+}
+
+// Returns the exchanges of each batch, which end with an inspection.
+pub fn Story.exchanges(self) -> List<List<Exchange>> {
+  times = @times.flat_map(time => [Int(time), max(time - 1, 0)]) + [0]
+  var model = Model { times: times.sorted() }, batches = List<List<Exchange>>()
   opening: List<Step> = [:join(:b), :join(:a)]
   ending: List<Step> = [:resume(:a), :idle(:b), :idle(:c), :watermark(:a, 12)]
-  for step in opening + steps + ending {
-    (request, reply) = model.take_step(step) else continue
-    model.publish()
+  for steps in [opening] + @batches + [ending] {
+    var batch = List<Exchange>()
+    for step in steps {
+      batch.push(model.take_step(step) else continue)
+      model.publish()
+    }
 
-    expect send(edit state, request) == reply
-    expect send(edit state, "BLOCKER") == model.blocker()
-    expect send(edit state, "READ start 999") == listing(model.published.map(event => event.line()))
-    expect send(edit state, "LATE 0 999")
-      == listing(List.filled_by(model.late.size, i => "{i + 1} {model.late[i].line()}"))
+    batches.push(batch + model.inspection())
   }
+
+  batches
+}
+
+fn check(story: Story) {
+  var state = State.new()
+  for batch in story.exchanges() {
+    replies = send_batch(edit state, batch.map(exchange => exchange.request))
+    expect replies == batch.map(exchange => exchange.reply).join("\n")
+  }
+}
+
+test "the server agrees with the model after every step" (
+  times: [MessageTime; 6],
+  steps: List<Step>,
+) {
+  check(Story { times, batches: steps.map(step => [step]) })
+}
+
+test "the server agrees with the model when commands come in batches" (story: Story) {
+  check(story)
 }
