@@ -2,8 +2,9 @@
 import tasks
 import server/fakes
 import server/scenarios {
-  checkpoint, close, power_loss, send_sigterm, set_disk_fault, start, wait, write_bytes,
+  checkpoint, close, kill, power_loss, send_sigterm, set_disk_fault, start, wait, write_bytes,
 }
+import ./model { Story }
 
 with scenarios
 
@@ -173,6 +174,36 @@ test "every waiting read is answered early once its client has closed its sendin
     (replies, ended) = fakes.send_request(8090, requests, half_close: true, read_delay_ms: 0)
     expect replies == "OK 0\n".repeat(reads)
     expect ended - started < 1s
+  })
+}
+
+// ## The model
+
+type Restart = kill | power_loss | shutdown
+
+// Unlike those in model.tests, this goes through the connection's batches, the store's rules and
+// the tables on disk.
+test "the running server agrees with the model, across restarts" (
+  story: Story,
+  restarts: [Restart?; 3],
+) {
+  with_server(() => {
+    var connection = "first"
+    for i, batch in story.exchanges() {
+      requests = batch.map(exchange => "{exchange.request}\n").join("")
+      replies = write_bytes(connection, requests, 10s).bytes().utf8_lossy()
+      expect replies == batch.map(exchange => "{exchange.reply}\n").join("")
+
+      restart = restarts[i % restarts.size] else continue
+      match restart {
+        :kill => kill()
+        :power_loss => power_loss()
+        :shutdown => send_sigterm()
+      }
+
+      start([])
+      connection = "after batch {i}"
+    }
   })
 }
 
