@@ -69,4 +69,4 @@ The rest is only tested. That includes parsing and the wording of replies, that 
 
 ## The code
 
-In src/, **talk** handles a connection, **protocol** parses its lines, and **commands** and **queries** answer them. **state** has the tables and the rules for changing them, on top of the types in **message** and **producer**.
+In src/, **talk** handles a connection, **protocol** parses its lines, and **commands** and **queries** answer them. **state** has the tables and the rules for changing them, on top of the types in **message** and **producer**. Its part **pages** reads them.
