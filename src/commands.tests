@@ -151,6 +151,29 @@ test "ties go by the bytes of the producer's name and then by sequence, whoever 
     == "OK 6\n7:B:1 z\n7:B:2 y\n7:a:1 z\n7:a:2 y\n7:a-1:1 z\n7:a-1:2 y"
 }
 
+// The proof of paging stops at how the store compares names, so this tries those that are alike.
+test "a consumer reads on from any message in a tie, whatever the producers' names" {
+  letters = ["-", ".", "0", "Z", "_", "a", "z"]
+  pairs = letters.flat_map(first => letters.map(second => "{first}{second}"))
+  names = (letters.map(letter => "{letter}") + pairs + ["a".repeat(63), "a".repeat(64)]).sorted()
+  var state = State.new()
+  for name in reverse names {
+    for line in ["JOIN {name}", "SEND {name} 1 7 x", "SEND {name} 2 7 x"] {
+      expect send(edit state, line).starts_with("OK")
+    }
+  }
+
+  for name in names { _ = send(edit state, "WATERMARK {name} 2 8") }
+
+  var position = "start"
+  for next in names.flat_map(name => ["7:{name}:1", "7:{name}:2"]) {
+    expect send(edit state, "READ {position} 1") == "OK 1\n{next} x"
+    position = next
+  }
+
+  expect send(edit state, "READ {position} 1") == "OK 0"
+}
+
 test "the earliest and the latest times can both be published" {
   var state = state_after([
     "JOIN a",

@@ -4,6 +4,37 @@ part of state
 // A read ends early once its payloads add up to this many bytes.
 const full_page_size = 256 << 10
 
+spec fn State.has_published(self, position: Position) -> Bool {
+  position.time < @frontier and @log.row(position) is not none
+}
+
+// Whether `position` comes later than `after`, as the store compares its saved keys.
+spec fn comes_after(position: Position, after: Position?) -> Bool {
+  last = after else return true
+  bound: store.Prefix<Position> = last
+  not (bound.follows(position) or bound.covers(position))
+}
+
+// The prover can't compare names in the middle of a saved key, so that one case is left to tests.
+pub proof fn the_store_compares_positions_as_we_do(position: Position, last: Position) {
+  claim if position.time < last.time { not comes_after(position, last) }
+  claim if position.time > last.time { comes_after(position, last) }
+  claim if position.time == last.time and position.producer == last.producer {
+    comes_after(position, last) == (position.sequence > last.sequence)
+  }
+
+  bound: store.Prefix<Position> = last
+  prove bound.covers(position) == (position == last)
+  if position.time == last.time and position.producer == last.producer {
+    prove bound.follows(position) == (position.sequence < last.sequence)
+  }
+}
+
+// The size is README.md's, so that a slip in `full_page_size` can't change the claims too.
+spec fn is_full(page: [Message], count: Int) -> Bool {
+  page.size >= count or page.sum(shown => shown.payload.size) >= 262_144
+}
+
 // Returns up to `count` of the published messages that follow `after`, or the first ones.
 pub fn State.read_timeline(self, after: Position?, count: Int) -> List<Message> {
   // A consumer is never shown a message that's still in the buffer.
@@ -18,14 +49,44 @@ pub fn State.read_timeline(self, after: Position?, count: Int) -> List<Message> 
     every i in 1..result.size { result[i - 1].position < result[i].position }
   }
 
+  claim if succeeds {
+    every shown in result { comes_after(shown.position, after) }
+  }
+
   tested claim if succeeds and after is some(last) {
     every shown in result { last < shown.position }
   }
+
+  // It skips nothing. Each published message after `after` is on the page, unless the page is full
+  // and ends before it.
+  claim if succeeds {
+    every position: Position {
+      if @has_published(position) and comes_after(position, after) {
+        (any shown in result { shown.position == position })
+          or (is_full(result, count) and every shown in result { shown.position < position })
+      }
+    }
+  }
+
+  claim if succeeds { result.size <= max(count, 0) }
+
+  // A consumer can read on from any published message, and from nowhere else.
+  claim fails == (after is some(last) and not @has_published(last))
 
   if after is some(position) and not @is_published(position) { fail Rejection.unpublished }
 
   var page = List<Message>(), size = 0
   for row in @log.all().after(after).limit(count) {
+    invariant size == page.sum(shown => shown.payload.size)
+    invariant _rest.rows_allowed() == min(max(count, 0), 4_294_967_295) - page.size
+    invariant every position: Position {
+      if @log.row(position) is not none and comes_after(position, after) {
+        (any shown in page { shown.position == position })
+          or (_rest.rows_left().get(position) is not none
+            and every shown in page { shown.position < position })
+      }
+    }
+
     if row.key().time >= @frontier or size >= full_page_size { break }
     entry = row.value()
     size += entry.payload.size
