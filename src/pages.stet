@@ -31,8 +31,8 @@ pub proof fn the_store_compares_positions_as_we_do(position: Position, last: Pos
 }
 
 // The size is README.md's, so that a slip in `full_page_size` can't change the claims too.
-spec fn is_full(page: [Message], count: Int) -> Bool {
-  page.size >= count or page.sum(shown => shown.payload.size) >= 262_144
+spec fn is_full(lines: Int, payload_bytes: Int, count: Int) -> Bool {
+  lines >= count or payload_bytes >= 262_144
 }
 
 // Returns up to `count` of the published messages that follow `after`, or the first ones.
@@ -63,7 +63,8 @@ pub fn State.read_timeline(self, after: Position?, count: Int) -> List<Message> 
     every position: Position {
       if @has_published(position) and comes_after(position, after) {
         (any shown in result { shown.position == position })
-          or (is_full(result, count) and every shown in result { shown.position < position })
+          or (is_full(result.size, result.sum(shown => shown.payload.size), count)
+            and every shown in result { shown.position < position })
       }
     }
   }
@@ -98,13 +99,32 @@ pub fn State.read_timeline(self, after: Position?, count: Int) -> List<Message> 
 
 // Returns up to `count` of the late messages that follow number `after`, each with its number.
 pub fn State.read_late(self, after: Int, count: Int) -> List<(Int, Message)> {
+  require after >= 0
+
+  // The page has stored messages, with the numbers that come next.
+  claim every i, (number, shown) in result {
+    number == after + 1 + i
+      and @late.row(shown.position) == some(LateEntry { number, payload: shown.payload })
+  }
+
+  // It ends only at the end of the queue, or when it's full.
+  claim after + result.size >= @late.count_in(:all)
+    or is_full(result.size, result.sum(line => line.1.payload.size), count)
+  claim result.size <= max(count, 0)
+
+  // A proof knows nothing of which rows an index on disk gives, so the claims rest on the panics.
   var page = List<(Int, Message)>(), size = 0
   for row in @late.all_by(it => it.number).after(after).limit(count) {
+    invariant size == page.sum(line => line.1.payload.size)
+
     if size >= full_page_size { break }
     entry = row.value()
+    if entry.number != after + 1 + page.size { panic("the late queue's index skipped a number") }
     size += entry.payload.size
     page.push((entry.number, Message { position: row.key(), payload: entry.payload }))
   }
 
+  has_room = page.size < count and size < full_page_size
+  if has_room and after + page.size < @late.size() { panic("the late queue's index ended early") }
   page
 }

@@ -1,3 +1,6 @@
+import sim
+import tasks
+
 test "there's room for 100,000 producers and 100,000 consumers" {
   state = State.new()
   expect state.producers.max_rows == 100_000 and state.consumers.max_rows == 100_000
@@ -25,6 +28,13 @@ test "only a new consumer counts against the quota" {
   state.commit("audit", at(5))
   expect state.commit("billing", at(5)) fails Rejection.quota
   state.commit("audit", at(5))
+}
+
+test "a read of the late queue stops rather than pass over a number" {
+  var state = State.new()
+  state.late.put(at(3), LateEntry { number: each(0, 2), payload: "y" })
+  sim.allow_panics(1)
+  expect tasks.isolated(() => state.read_late(0, 9)) fails tasks.StopReport { .. }
 }
 
 // The rest of these tests break each rule in `State.rules` on purpose, which the commands never do.
