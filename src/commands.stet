@@ -1,4 +1,6 @@
 // The requests that write, and their replies.
+import ./message { Name }
+import ./producer { Producer }
 import ./protocol { Command }
 import ./state { State }
 
@@ -17,9 +19,54 @@ pub fn run_all(edit state: State, batch: [Command]) -> Text {
   replies.join("\n")
 }
 
+// What the producer `name` should be once `command` has been accepted, if it was `row` before. The
+// limit on `received` is only that of its type.
+spec fn producer_after(command: Command, name: Name, row: Producer?) -> Producer? {
+  known = row else {
+    is_joining = command is :join(joiner) and joiner == name
+    return if is_joining { Producer { status: :active, received: 0, watermark: 0 } } else { none }
+  }
+
+  match command {
+    :send(message)
+      if message.position.producer == name
+        and message.position.sequence == known.received + 1
+        and known.received < 1 << 56 => Producer { ..known, received: known.received + 1 }
+    :watermark(promiser, _, time) if promiser == name and time > known.watermark => Producer {
+      ..known,
+      watermark: time,
+    }
+    :set_status(named, status) if named == name => Producer { ..known, status }
+    else => known
+  }
+}
+
 fn run(edit state: State, command: Command) -> Text {
   claim if fails { identical(state, old state) }
   claim state.follows(old state)
+
+  // A producer's status, count and watermark are recorded as asked, and nothing else changes them.
+  claim if succeeds {
+    every name: Name {
+      state.producers.row(name) == producer_after(command, name, (old state).producers.row(name))
+    }
+  }
+
+  // Only a full table refuses a new producer. A known one can always be made idle or active, and
+  // can make any promise that doesn't overtake a message.
+  claim if command is :join(name) {
+    succeeds
+      == ((old state).producers.row(name) is not none
+        or (old state).producers.count_in(:all) < (old state).producers.max_rows)
+  }
+
+  claim if command is :set_status(name, _) {
+    succeeds == ((old state).producers.row(name) is not none)
+  }
+
+  claim if command is :watermark(name, sent, _) {
+    succeeds == ((old state).producers.row(name) is some(known) and sent <= known.received)
+  }
 
   match command {
     :join(name) => "OK {state.join(name).summary()}"

@@ -74,6 +74,18 @@ pub State is saved_state.Stored {
       tx.keeps_rule("the late queue only gains messages, at times that are published", late_is_late)
     proved require kept_late_is_late
 
+    producers_advance = after.producers.all_changes(before.producers, (_, old_row, new_row) => {
+      current = new_row else return false
+      previous = old_row else return true
+      current.received >= previous.received and current.watermark >= previous.watermark
+    })
+
+    kept_producers_advance = tx.keeps_rule(
+      "a producer is never forgotten, and its count and watermark never go down",
+      producers_advance,
+    )
+    proved require kept_producers_advance
+
     commits_advance = after.consumers.all_changes(before.consumers, (_, old_row, new_row) => {
       consumer = new_row else return false
       if old_row is some(previous) and consumer.committed < previous.committed { return false }
@@ -99,6 +111,14 @@ pub spec fn State.follows(self, before: State) -> Bool {
       or (before.late.row(position) is none and position.time < @frontier)
   }
 
+  producers_advanced = every name: Name {
+    if before.producers.row(name) is some(previous) {
+      @producers.row(name) is some(current)
+        and current.received >= previous.received
+        and current.watermark >= previous.watermark
+    }
+  }
+
   commits_advanced = every name: Name {
     identical(@consumers.row(name), before.consumers.row(name))
       or (@consumers.row(name) is some(consumer)
@@ -109,7 +129,11 @@ pub spec fn State.follows(self, before: State) -> Bool {
         })
   }
 
-  @frontier >= before.frontier and log_only_grew and late_only_grew and commits_advanced
+  @frontier >= before.frontier
+    and log_only_grew
+    and late_only_grew
+    and producers_advanced
+    and commits_advanced
 }
 
 // ## Producers

@@ -69,6 +69,14 @@ test "the late queue can't take a message that's on time, or lose one" {
   expect not is_allowed(state => state.late.remove(at(3)))
 }
 
+test "a producer can't be forgotten, or have its count or watermark lowered" {
+  current = Producer { received: 1, watermark: 10 }
+  expect is_allowed(state => state.producers.put("a", Producer { ..current, watermark: 11 }))
+  expect not is_allowed(state => state.producers.put("a", Producer { ..current, watermark: 9 }))
+  expect not is_allowed(state => state.producers.put("a", Producer { ..current, received: 0 }))
+  expect not is_allowed(state => state.producers.remove("a"))
+}
+
 test "a consumer can't move back, leave the timeline or be forgotten" {
   expect is_allowed(state => state.consumers.put("billing", Consumer { committed: at(2) }))
   expect not is_allowed(state => state.consumers.put("audit", Consumer { committed: at(2) }))
