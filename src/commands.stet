@@ -7,11 +7,13 @@ import ./state { State }
 // Returns a line for each command. One that's rejected has edited nothing, so the rest still run.
 pub fn run_all(edit state: State, batch: [Command]) -> Text {
   claim state.follows(old state)
+  claim if (old state).is_valid() { state.is_valid() }
 
   var replies = List<Text>()
   for command in batch {
     // The store compares only the two ends of a batch, so the rules have to carry through it.
     invariant state.follows(old state)
+    invariant if (old state).is_valid() { state.is_valid() }
 
     replies.push(run(edit state, command) catch reason { reason.reply() })
   }
@@ -44,6 +46,7 @@ spec fn producer_after(command: Command, name: Name, row: Producer?) -> Producer
 fn run(edit state: State, command: Command) -> Text {
   claim if fails { identical(state, old state) }
   claim state.follows(old state)
+  claim if (old state).is_valid() { state.is_valid() }
 
   // A producer's status, count and watermark are recorded as asked, and nothing else changes them.
   claim if succeeds {

@@ -112,6 +112,20 @@ pub fn State.read_late(self, after: Int, count: Int) -> List<(Int, Message)> {
     or is_full(result.size, result.sum(line => line.1.payload.size), count)
   claim result.size <= max(count, 0)
 
+  // So it skips nothing.
+  claim if @is_valid() {
+    every position: Position {
+      if @late.row(position) is some(entry) and entry.number > after {
+        index = entry.number - after - 1
+        if index < result.size {
+          result[index].1.position == position
+        } else {
+          is_full(result.size, result.sum(line => line.1.payload.size), count)
+        }
+      }
+    }
+  }
+
   // A proof knows nothing of which rows an index on disk gives, so the claims rest on the panics.
   var page = List<(Int, Message)>(), size = 0
   for row in @late.all_by(it => it.number).after(after).limit(count) {

@@ -1,5 +1,5 @@
 // The stored data, and the rules that every change to it has to follow.
-part pages
+part ledger, pages
 
 import server/saved_state
 import server/store
@@ -95,6 +95,11 @@ pub State is saved_state.Stored {
     kept_commits_advance =
       tx.keeps_rule("a consumer only moves forward, to a published message", commits_advance)
     proved require kept_commits_advance
+
+    // Only the tests that break a rule on purpose skip the proof, as package.stet makes sure.
+    if not tx.skips_proof {
+      proved require if before.is_valid() { after.is_valid() }
+    }
   }
 }
 
@@ -241,6 +246,16 @@ pub fn State.receive(edit self, message: Message) -> Destination {
   claim if succeeds { @has_used_sequence(message.position) }
   claim if fails or (old self).has_used_sequence(message.position) { identical(self, old self) }
   claim @follows(old self)
+  claim if (old self).is_valid() { @is_valid() }
+
+  // A retry gets its first reply, however far the timeline has moved.
+  claim if (old self).is_valid() and (old @log).row(message.position)?.payload == message.payload {
+    succeeds and result is :timeline
+  }
+
+  claim if (old self).is_valid() and (old @late).row(message.position)?.payload == message.payload {
+    succeeds and result is :late
+  }
 
   Message { position, payload } = message
   sender = @producer(position.producer)
