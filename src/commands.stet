@@ -4,16 +4,36 @@ import ./producer { Producer }
 import ./protocol { Command }
 import ./state { State }
 
+// If the frontier moved, it didn't pass the watermark of any producer that was active before the
+// batch, and that the batch didn't declare idle.
+spec fn never_overtakes(before: State, after: State, batch: [Command]) -> Bool {
+  every name: Name {
+    is_declared_idle = any command in batch {
+      command is :set_status(named, :idle) and named == name
+    }
+
+    if before.producers.row(name)?.status == :active and not is_declared_idle {
+      after.producers.row(name) is some(row)
+        and row.status is :active
+        and (after.frontier == before.frontier or after.frontier <= row.watermark)
+    }
+  }
+}
+
 // Returns a line for each command. One that's rejected has edited nothing, so the rest still run.
 pub fn run_all(edit state: State, batch: [Command]) -> Text {
   claim state.follows(old state)
   claim if (old state).is_valid() { state.is_valid() }
 
+  // A producer that stays active is never overtaken, whatever else the batch does.
+  claim never_overtakes(old state, state, batch)
+
   var replies = List<Text>()
-  for command in batch {
+  for done, command in batch {
     // The store compares only the two ends of a batch, so the rules have to carry through it.
     invariant state.follows(old state)
     invariant if (old state).is_valid() { state.is_valid() }
+    invariant never_overtakes(old state, state, batch[..done])
 
     replies.push(run(edit state, command) catch reason { reason.reply() })
   }
@@ -47,6 +67,10 @@ fn run(edit state: State, command: Command) -> Text {
   claim if fails { identical(state, old state) }
   claim state.follows(old state)
   claim if (old state).is_valid() { state.is_valid() }
+
+  // Whatever the command, a time is published only once every active producer has passed it. This
+  // can't be in `State.rules`, since a batch may go on to add or resume a producer that's behind.
+  claim state.has_waited_for_all((old state).frontier)
 
   // A producer's status, count and watermark are recorded as asked, and nothing else changes them.
   claim if succeeds {

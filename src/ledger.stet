@@ -1,8 +1,10 @@
-// How the producers' counts and the stored messages agree, in every state that the server can
+// How the producers, the frontier and the stored messages agree, in every state that the server can
 // reach. `State.rules` proves that each change keeps this true, so nothing tests it at run time.
 part of state
 
-pub spec fn State.is_valid(self) -> Bool { @keeps_each_message_once() and @late_is_numbered() }
+pub spec fn State.is_valid(self) -> Bool {
+  @keeps_each_message_once() and @late_is_numbered() and @is_up_to_date()
+}
 
 pub proof fn a_new_state_is_valid() { claim State.new().is_valid() }
 

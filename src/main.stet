@@ -11,6 +11,9 @@ import server/saved_state_disk
 import ./state { database }
 import ./talk
 
+// Every write is a batch of commands, so the claims in commands.stet cover them all.
+claim never uses saved_state.Database.change except [talk.save]
+
 data Options is cli.Cli {
   listen: net.Address,  // where clients connect
   data: cli.File?,      // the folder that holds the log (data by default)

@@ -189,6 +189,18 @@ spec fn State.has_active_producer(self) -> Bool {
   any name: Name { @producers.row(name) is some(row) and row.status is :active }
 }
 
+// The frontier has stayed at `previous`, or has gone on to a time that every active producer has
+// passed. It doesn't move if there are none.
+pub spec fn State.has_waited_for_all(self, previous: Int) -> Bool {
+  @frontier == previous
+    or (@frontier > previous and @has_active_producer() and @all_active_have_passed(@frontier))
+}
+
+// Nothing that every active producer has passed is still waiting to be published.
+spec fn State.is_up_to_date(self) -> Bool {
+  not (@has_active_producer() and @all_active_have_passed(@frontier + 1))
+}
+
 // The frontier has gone from `previous` as far as the active producers allow, and no further.
 spec fn State.has_advanced_from(self, previous: Int) -> Bool {
   if not @has_active_producer() { return @frontier == previous }
@@ -204,6 +216,16 @@ pub fn State.blocker(self) -> (Name, Producer)? {
       and @all_active_have_passed(slowest.watermark)
   } else {
     not @has_active_producer()
+  }
+
+  claim if result is some((name, slowest)) {
+    every other: Name {
+      if @producers.row(other) is some(row)
+          and row.status is :active
+          and row.watermark == slowest.watermark {
+        name <= other
+      }
+    }
   }
 
   @producers.all_by(it => it.active).limit(1).to_list().first()

@@ -49,16 +49,17 @@ pub fn handle_connection(edit connection: listener.Connection) {
 
 fn respond(edit connection: listener.Connection, line: [u8], edit has_peer_closed: Bool) -> Text {
   match protocol.parse(line) {
-    :command(command) => {
-      batch = read_batch(edit connection, command)
-      database.change(rules.no_caller(), (state, _) => commands.run_all(edit state, batch))
-    }
+    :command(command) => save(read_batch(edit connection, command))
     :query(query) => answer(query)
     :waiting_read(after, count, timeout) => {
       wait_for_message(edit connection, after, timeout, edit has_peer_closed)
       answer(:timeline(after, count))
     }
   }
+}
+
+fn save(batch: [Command]) -> Text {
+  database.change(rules.no_caller(), (state, _) => commands.run_all(edit state, batch))
 }
 
 fn answer(query: Query) -> Text {
