@@ -1,5 +1,5 @@
 // The requests that write, and their replies.
-import ./message { Name }
+import ./message { Name, Position }
 import ./producer { Producer }
 import ./protocol { Command }
 import ./state { State }
@@ -41,6 +41,25 @@ pub fn run_all(edit state: State, batch: [Command]) -> Text {
   replies.join("\n")
 }
 
+// The commands that have to be accepted. All others have to be rejected.
+spec fn is_acceptable(state: State, command: Command) -> Bool {
+  match command {
+    :join(name) => state.producers.row(name) is not none
+      or state.producers.count_in(:all) < state.producers.max_rows
+    :send(message) => {
+      Position { time, producer: name, sequence } = message.position
+      sender = state.producers.row(name) else return false
+      is_stored = state.has_put_in(:timeline, message) or state.has_put_in(:late, message)
+      is_welcome = time >= sender.watermark or (sender.status is :idle and time < state.frontier)
+      (sequence <= sender.received and is_stored)
+        or (sequence == sender.received + 1 and is_welcome)
+    }
+    :watermark(name, sent, _) => state.producers.row(name) is some(known) and sent <= known.received
+    :set_status(name, _) => state.producers.row(name) is not none
+    :commit(name, position) => state.may_commit(name, position)
+  }
+}
+
 // What the producer `name` should be once `command` has been accepted, if it was `row` before. The
 // limit on `received` is only that of its type.
 spec fn producer_after(command: Command, name: Name, row: Producer?) -> Producer? {
@@ -64,6 +83,7 @@ spec fn producer_after(command: Command, name: Name, row: Producer?) -> Producer
 }
 
 fn run(edit state: State, command: Command) -> Text {
+  claim succeeds == is_acceptable(old state, command)
   claim if fails { identical(state, old state) }
   claim state.follows(old state)
   claim if (old state).is_valid() { state.is_valid() }
@@ -79,20 +99,21 @@ fn run(edit state: State, command: Command) -> Text {
     }
   }
 
-  // Only a full table refuses a new producer. A known one can always be made idle or active, and
-  // can make any promise that doesn't overtake a message.
-  claim if command is :join(name) {
-    succeeds
-      == ((old state).producers.row(name) is not none
-        or (old state).producers.count_in(:all) < (old state).producers.max_rows)
+  // A confirmed message is stored where its reply says.
+  claim if succeeds and command is :send(message) {
+    (result == "OK timeline" and state.has_put_in(:timeline, message))
+      or (result == "OK late" and state.has_put_in(:late, message))
   }
 
-  claim if command is :set_status(name, _) {
-    succeeds == ((old state).producers.row(name) is not none)
-  }
-
-  claim if command is :watermark(name, sent, _) {
-    succeeds == ((old state).producers.row(name) is some(known) and sent <= known.received)
+  // A confirmed commit is saved, and nothing else moves a consumer.
+  claim if succeeds {
+    every name: Name {
+      if command is :commit(consumer, position) and consumer == name {
+        state.position_of(name) == some(position)
+      } else {
+        state.position_of(name) == (old state).position_of(name)
+      }
+    }
   }
 
   match command {

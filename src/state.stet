@@ -245,15 +245,17 @@ spec fn State.has_used_sequence(self, position: Position) -> Bool {
   @producers.row(position.producer) is some(sender) and position.sequence <= sender.received
 }
 
+pub spec fn State.has_put_in(self, destination: Destination, message: Message) -> Bool {
+  match destination {
+    :timeline => @log.row(message.position)?.payload == message.payload
+    :late => @late.row(message.position)?.payload == message.payload
+  }
+}
+
 // Stores a producer's next message. Sending a stored message again changes nothing.
 pub fn State.receive(edit self, message: Message) -> Destination {
   // A message that's confirmed is stored where the reply says.
-  claim if succeeds {
-    match result {
-      :timeline => @log.row(message.position)?.payload == message.payload
-      :late => @late.row(message.position)?.payload == message.payload
-    }
-  }
+  claim if succeeds { @has_put_in(result, message) }
 
   // A producer's next message is taken if it keeps the promise, or is an idle producer's late one.
   // It's late exactly if its time has been published.
@@ -271,11 +273,11 @@ pub fn State.receive(edit self, message: Message) -> Destination {
   claim if (old self).is_valid() { @is_valid() }
 
   // A retry gets its first reply, however far the timeline has moved.
-  claim if (old self).is_valid() and (old @log).row(message.position)?.payload == message.payload {
+  claim if (old self).is_valid() and (old self).has_put_in(:timeline, message) {
     succeeds and result is :timeline
   }
 
-  claim if (old self).is_valid() and (old @late).row(message.position)?.payload == message.payload {
+  claim if (old self).is_valid() and (old self).has_put_in(:late, message) {
     succeeds and result is :late
   }
 
@@ -306,7 +308,21 @@ fn State.is_published(self, position: Position) -> Bool {
 
 // ## Consumers
 
-pub fn State.committed(self, name: Name) -> Position? { @consumers.get(name)?.committed }
+pub spec fn State.position_of(self, name: Name) -> Position? { @consumers.row(name)?.committed }
+
+// A commit is of a published message. It doesn't go back, and a new consumer's needs room.
+pub spec fn State.may_commit(self, name: Name, position: Position) -> Bool {
+  @has_published(position) and match @position_of(name) {
+    some(previous) => previous <= position
+    none => @consumers.count_in(:all) < @consumers.max_rows
+  }
+}
+
+pub fn State.committed(self, name: Name) -> Position? {
+  claim result == @position_of(name)
+
+  @consumers.get(name)?.committed
+}
 
 pub fn State.commit(edit self, name: Name, position: Position) {
   if not @is_published(position) { fail Rejection.unpublished }
