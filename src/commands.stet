@@ -25,6 +25,10 @@ pub fn run_all(edit state: State, batch: [Command]) -> Text {
   claim state.follows(old state)
   claim if (old state).is_valid() { state.is_valid() }
 
+  // It runs each command once, in order.
+  claim before run(_, command) { batch.get(run.calls.size) == some(command) }
+  claim run.calls.size == batch.size
+
   // A producer that stays active is never overtaken, whatever else the batch does.
   claim never_overtakes(old state, state, batch)
 
@@ -34,6 +38,7 @@ pub fn run_all(edit state: State, batch: [Command]) -> Text {
     invariant state.follows(old state)
     invariant if (old state).is_valid() { state.is_valid() }
     invariant never_overtakes(old state, state, batch[..done])
+    invariant run.calls.size == done
 
     replies.push(run(edit state, command) catch reason { reason.reply() })
   }
