@@ -1,5 +1,6 @@
 // Tries the built server with real sockets and a real disk. Producers upload a backlog at once,
-// with the largest names and payloads. It's all published by one IDLE, and replayed after a kill.
+// with the largest names and payloads. It's all published by one IDLE, and replayed after a kill,
+// along with a late queue of the idle producer's messages.
 import exec
 import net
 import settings
@@ -39,19 +40,30 @@ fn check_reply(edit client: listener.Connection, request: Str, expected: Str) {
   check_line(edit client, expected)
 }
 
-fn upload(edit client: listener.Connection, name: Str) {
-  check_reply(edit client, "JOIN {name}", "OK active 0 0")
+fn send_all(edit client: listener.Connection, name: Str, expected: Str) {
   var batch = ""
   for time in reverse 0..messages_each {
     batch.add("SEND {name} {sequence_at(time)} {time} {payload_at(time)}\n")
     if time % batch_size == 0 {
       client.send(replace(edit batch, ""))
-      for _ in 0..batch_size { check_line(edit client, "OK timeline") }
+      for _ in 0..batch_size { check_line(edit client, expected) }
     }
   }
+}
 
+fn upload(edit client: listener.Connection, name: Str) {
+  check_reply(edit client, "JOIN {name}", "OK active 0 0")
+  send_all(edit client, name, "OK timeline")
   promise = "{messages_each} {messages_each}"
   check_reply(edit client, "WATERMARK {name} {promise}", "OK active {promise}")
+}
+
+// Asks for a page, and returns how many lines follow.
+fn begin_page(edit client: listener.Connection, request: Str) -> Int {
+  client.send("{request}\n")
+  lines = next_line(edit client).trim_prefix("OK ").to_int() else panic("no page")
+  if not 1 <= lines <= 1_000 { panic("a page has {lines} lines") }
+  lines
 }
 
 fn check_timeline(edit client: listener.Connection) {
@@ -59,9 +71,7 @@ fn check_timeline(edit client: listener.Connection) {
   for time in 0..messages_each {
     for producer in 0..producer_count {
       if left_in_page == 0 {
-        client.send("READ {position} 5000\n")
-        left_in_page = next_line(edit client).trim_prefix("OK ").to_int() else panic("no page")
-        if not 1 <= left_in_page <= 1_000 { panic("a page has {left_in_page} lines") }
+        left_in_page = begin_page(edit client, "READ {position} 5000")
       }
 
       position = "{time}:{name_of(producer)}:{sequence_at(time)}"
@@ -71,6 +81,21 @@ fn check_timeline(edit client: listener.Connection) {
   }
 
   check_reply(edit client, "READ {position} 1", "OK 0")
+}
+
+fn check_late_queue(edit client: listener.Connection) {
+  var left_in_page = 0
+  for time in reverse 0..messages_each {
+    number = sequence_at(time)
+    if left_in_page == 0 {
+      left_in_page = begin_page(edit client, "LATE {number - 1} 5000")
+    }
+
+    check_line(edit client, "{number} {time}:slow:{number} {payload_at(time)}")
+    left_in_page -= 1
+  }
+
+  check_reply(edit client, "LATE {messages_each} 1", "OK 0")
 }
 
 fn start_server(port: net.Port) -> exec.Child {
@@ -94,11 +119,17 @@ fn main() {
     check_reply(edit client, "BLOCKER", "OK 0 slow 0")
     check_reply(edit client, "READ start 1", "OK 0")
     check_reply(edit client, "IDLE slow", "OK idle 0 0")
+    send_all(edit client, "slow", "OK late")
     check_timeline(edit client)
+    check_late_queue(edit client)
   })
 
   if exec.stop(server, :kill, 10s) is not :killed(_) { panic("the server wasn't killed") }
   restarted = start_server(port)
-  with_client(port, client => check_timeline(edit client))
+  with_client(port, client => {
+    check_timeline(edit client)
+    check_late_queue(edit client)
+  })
+
   if exec.stop(restarted, :term, 30s) is not :exited(0) { panic("the server didn't stop cleanly") }
 }
