@@ -78,6 +78,13 @@ pub fn State.read_timeline(self, after: Position?, count: Int) -> List<Message> 
 
   var page = List<Message>(), size = 0
   for row in @log.all().after(after).limit(count) {
+    invariant every i in 1..page.size { page[i - 1].position < page[i].position }
+    invariant every position: Position {
+      if page.last() is some(last) and _rest.rows_left().get(position) is not none {
+        last.position < position
+      }
+    }
+
     invariant size == page.sum(shown => shown.payload.size)
     invariant _rest.rows_allowed() == min(max(count, 0), 4_294_967_295) - page.size
     invariant every position: Position {
