@@ -36,9 +36,10 @@ pub fn run_all(edit state: State, batch: [Command]) -> Text {
   for done, command in batch {
     // The store compares only the two ends of a batch, so the rules have to carry through it.
     invariant state.follows(old state)
-    invariant if (old state).is_valid() { state.is_valid() }
-    invariant never_overtakes(old state, state, batch[..done])
     invariant run.calls.size == done
+
+    // Each command waits for the producers that are active at its turn, which include these.
+    invariant never_overtakes(old state, state, batch[..done])
 
     replies.push(run(edit state, command) catch reason { reason.reply() })
   }

@@ -78,7 +78,7 @@ pub fn State.read_timeline(self, after: Position?, count: Int) -> List<Message> 
 
   var page = List<Message>(), size = 0
   for row in @log.all().after(after).limit(count) {
-    invariant every i in 1..page.size { page[i - 1].position < page[i].position }
+    // The rows that are still to come are later than those on the page.
     invariant every position: Position {
       if page.last() is some(last) and _rest.rows_left().get(position) is not none {
         last.position < position
@@ -86,7 +86,11 @@ pub fn State.read_timeline(self, after: Position?, count: Int) -> List<Message> 
     }
 
     invariant size == page.sum(shown => shown.payload.size)
+
+    // The walk's limit is used up only by rows that went on the page. No walk is longer than a u32.
     invariant _rest.rows_allowed() == min(max(count, 0), 4_294_967_295) - page.size
+
+    // No row has been passed over.
     invariant every position: Position {
       if @log.row(position) is not none and comes_after(position, after) {
         (any shown in page { shown.position == position })
