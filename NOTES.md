@@ -10,9 +10,10 @@
 1. The timeline never goes backward, and what I've read from it is the same on every replay.
 2. Messages are in order of time. Ties go by producer's name and then by sequence number, whichever arrived first.
 3. A time is published as soon as every active producer has passed it, and never before.
-4. A message that the server confirmed is kept exactly once, through retries and crashes.
+4. A message that the server confirmed is kept exactly once, through retries and crashes. Reading page by page shows it once, in the late queue or when it's published.
 5. An idle producer's message goes to the late queue if its time has been published, and only then.
 6. My committed position is always a published one, and never moves back.
+7. A producer is never forgotten, and its count of messages and its watermark never go down.
 
 ## Other rules
 - A message at exactly a watermark's time is still allowed, so that time isn't published yet.

@@ -56,17 +56,38 @@ A rejected request gets `ERR word` and changes nothing. [src/rejection.stet](src
 
 ## What's proved
 
-These are about the stored state, and assume that the store library works as documented.
+The proofs begin at a parsed request, and end at the stored state or at a page of messages. They assume that the store library works as documented, and they're about calls that don't panic. Those about messages being kept once, retries and a frontier that never lags start from an empty data folder, and nothing checks an existing folder against them.
 
-- No batch of commands moves the frontier back, edits or removes a stored message, or adds one to the part that's published.
-- Positions are ordered by time, then name, then sequence. Each page of the timeline is in that order, and has only published messages.
-- A watermark or a change of status takes the frontier as far as every active producer has passed, and no further. The blocker is an active producer with the lowest watermark.
-- A producer's next message is stored if it keeps the promise, or if the producer is idle and the time is published. It goes to the late queue exactly if its time is published. A sequence number that the state counts as used stores nothing.
-- A committed position is a published message's, and never moves back.
-- A rejected command changes nothing.
+**Writing**
+- Every write is a batch of commands, which run once each and in order.
+- A command is accepted exactly when the rules above and in NOTES.md allow it. A rejected one changes nothing.
+- No batch moves the frontier back, edits or removes a stored message, or adds one to the part that's published.
+- No command moves the frontier to a time that an active producer hasn't passed, or moves it with none active. Nor does it lag behind what they've all passed. The blocker is the active producer with the lowest watermark, and of several, the first by name.
+- A producer's status, count and watermark are recorded as asked, and nothing else changes them. It's never forgotten, and its count and watermark never go down.
+- A confirmed message is stored where its reply says, and a retry gets the same reply. A new one goes to the late queue exactly if its time is published.
+- Each used sequence number has one message, in just one of the log and the late queue, and there are no other messages.
+- An accepted commit is saved, and nothing else moves a consumer. A committed position is a published message's, and never moves back.
 
-The rest is only tested. That includes parsing and the wording of replies, that each request calls the right function, that a producer's watermark, status and count are recorded as asked, that paging skips and repeats nothing, that a retry gets its first reply, waiting reads, and that confirmed writes survive crashes and disk faults. The tests compare the server with a slow model, simulate races and failures, and load the built program.
+**Reading**
+- Positions are ordered by time, then name, then sequence.
+- A page of the timeline has only published messages, in that order. It starts just after the given position, skips nothing, and ends only when it's full or no published message is left. One case is only tested: that the store finds the right place to start among different producers' messages with the same time.
+- A read is refused exactly if its position isn't a published message's.
+
+## What's checked at run time
+
+- Each page of the late queue is checked, as it's read, to have the next numbers and not to end early, since a proof can't see into an index on disk. If that fails, the read panics and no page is sent. It's proved that a page which passes skips no message.
+- Before it saves a batch, the store checks again that the frontier, the producers and the consumers haven't gone back, and that no stored or published message has changed.
+
+## What's only tested
+
+- Parsing, gathering pipelined lines into a batch, and sending the replies in order.
+- The text of the replies, apart from those to an accepted `SEND`. That includes which `ERR` is given, and that `READ`, `LATE`, `BLOCKER` and `POSITION` ask for and print what's proved above. `PRODUCERS` has no proof.
+- The limits on a page's lines and bytes, and on the number of producers and consumers.
+- Waiting reads, timeouts and shutdown.
+- That confirmed writes survive crashes and disk faults.
+
+The tests compare every command and query with a slow model, alone and in batches, and on the running server across kills and power cuts. They also simulate races and disk faults, and load the built program.
 
 ## The code
 
-In src/, **talk** handles a connection, **protocol** parses its lines, and **commands** and **queries** answer them. **state** has the tables and the rules for changing them, on top of the types in **message** and **producer**. Its part **pages** reads them.
+In src/, **talk** handles a connection, **protocol** parses its lines, and **commands** and **queries** answer them. **state** has the tables and the rules for changing them, on top of the types in **message** and **producer**. Its part **pages** reads them, and **ledger** says how they always agree.
