@@ -56,7 +56,7 @@ A rejected request gets `ERR word` and changes nothing. [src/rejection.stet](src
 
 ## What's proved
 
-The proofs begin at a parsed request, and end at the stored state or at a page of messages. They assume that the store library works as documented, and they're about calls that don't panic. Those about messages being kept once, retries and a frontier that never lags start from an empty data folder, and nothing checks an existing folder against them.
+The proofs begin at a parsed request, and end at the stored state or at a page of messages. They assume that the store library works as documented, and they're about calls that don't panic. Four of them hold for data that began as an empty folder, and nothing checks an existing folder against them: that messages are kept once, that a retry gets its first reply, that the frontier never lags, and that the late queue's numbers lead to every message in it.
 
 **Writing**
 - Every write is a batch of commands, which run once each and in order.
