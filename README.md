@@ -59,7 +59,7 @@ A rejected request gets `ERR word` and changes nothing. [src/rejection.stet](src
 The proofs begin at a parsed request, and end at the stored state or at a page of messages. They assume that the store library works as documented, and they're about calls that don't panic. Four of them hold for data that began as an empty folder, and nothing checks an existing folder against them: that messages are kept once, that a retry gets its first reply, that the frontier never lags, and that the late queue's numbers lead to every message in it.
 
 **Writing**
-- Every write is a batch of commands, which run once each and in order.
+- Only one function writes to the store, and a batch's commands run once each and in order. That this one-line function does nothing but run a batch is only tested.
 - A command is accepted exactly when the rules above and in NOTES.md allow it. A rejected one changes nothing.
 - No batch moves the frontier back, edits or removes a stored message, or adds one to the part that's published.
 - No command moves the frontier to a time that an active producer hasn't passed, or moves it with none active. Nor does it lag behind what they've all passed. The blocker is the active producer with the lowest watermark, and of several, the first by name.
