@@ -76,6 +76,17 @@ test "pipelined commands share a write to a slow disk" {
   })
 }
 
+// The simulated network holds 64 KB each way, so both the requests and the replies overflow it.
+test "a producer can send a whole backlog before it reads any reply" {
+  with_server(() => {
+    expect send("web", "JOIN web") == "OK active 0 0"
+    backlog = List.filled_by(20_000, i => "SEND web {i + 1} {i} ann logs in\n").join("")
+    (replies, _) = fakes.send_request(8090, backlog, half_close: true, read_delay_ms: 0)
+    expect replies.count("OK timeline\n") == 20_000
+    expect send("check", "JOIN web") == "OK active 20000 0"
+  })
+}
+
 test "a message that's cut off by a disconnection isn't stored" {
   with_server(() => {
     expect write_bytes("web", "JOIN web\nSEND web 1 10 half of", 1s).bytes() == "OK active 0 0\n"

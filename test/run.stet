@@ -1,6 +1,7 @@
 // Tries the built server with real sockets and a real disk. Producers upload a backlog at once,
 // with the largest names and payloads. It's all published by one IDLE, and replayed after a kill,
-// along with a late queue of the idle producer's messages.
+// along with a late queue of the idle producer's messages. One client sends as much as it may
+// before it reads a reply.
 import exec
 import net
 import settings
@@ -61,6 +62,10 @@ fn upload(edit client: listener.Connection, name: Str) {
 // Asks for a page, and returns how many lines follow.
 fn begin_page(edit client: listener.Connection, request: Str) -> Int {
   client.send("{request}\n")
+  read_page_size(edit client)
+}
+
+fn read_page_size(edit client: listener.Connection) -> Int {
   lines = next_line(edit client).trim_prefix("OK ").to_int() else panic("no page")
   if not 1 <= lines <= 1_000 { panic("a page has {lines} lines") }
   lines
@@ -98,6 +103,22 @@ fn check_late_queue(edit client: listener.Connection) {
   check_reply(edit client, "LATE {messages_each} 1", "OK 0")
 }
 
+// The pages fill the system's buffers, so the server has to take in the retries while it can't
+// send.
+fn send_before_reading(edit client: listener.Connection) {
+  pages = 100
+  reads = "LATE 0 1000\n".repeat(pages)
+  retry = "SEND slow {sequence_at(0)} 0 {payload_at(0)}\n"
+  retries = ((64 << 20) - reads.size) / retry.size
+  client.send(reads + retry.repeat(retries))
+
+  for _ in 0..pages {
+    for _ in 0..read_page_size(edit client) { _ = next_line(edit client) }
+  }
+
+  for _ in 0..retries { check_line(edit client, "OK late") }
+}
+
 fn start_server(port: net.Port) -> exec.Child {
   program = Env.get("PROGRAM") else panic("PROGRAM isn't set")
   command = exec.any_program(program, ["--listen", "127.0.0.1:{port}"])
@@ -122,6 +143,7 @@ fn main() {
     send_all(edit client, "slow", "OK late")
     check_timeline(edit client)
     check_late_queue(edit client)
+    send_before_reading(edit client)
   })
 
   if exec.stop(server, :kill, 10s) is not :killed(_) { panic("the server wasn't killed") }
