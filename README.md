@@ -29,7 +29,7 @@ There's no sign-in or encryption, so listen only where every client is trusted. 
 
 ## The protocol
 
-A request is a line of UTF-8, with one space between words. Replies come in order, and a write is confirmed only once it's on disk. For speed, send many requests without waiting for each reply.
+A request is a line of UTF-8, with one space between words. Replies come in order, and a write is confirmed only once it's on disk. For speed, send many requests without waiting for each reply. You can send 64 MB of them before you read any, or less if the server is short of memory. To send more, read the replies as you go, or the connection stalls and is reset after a minute.
 
 - A **name** is 1 to 64 ASCII letters, digits, `-`, `_` or `.`.
 - A **time** is a whole number from 0 to 2^63 - 2, in any unit that the producers agree on. A watermark may be one higher.
@@ -80,7 +80,7 @@ The proofs begin at a parsed request, and end at the stored state or at a page o
 
 ## What's only tested
 
-- Parsing, gathering pipelined lines into a batch, and sending the replies in order.
+- Parsing, gathering pipelined lines into a batch, and sending the replies in order, even to a client that's still writing.
 - The text of the replies, apart from those to an accepted `SEND`. That includes which `ERR` is given, and that `READ`, `LATE`, `BLOCKER` and `POSITION` ask for and print what's proved above. `PRODUCERS` has no proof.
 - The limits on a page's lines and bytes, and on the number of producers and consumers.
 - Waiting reads, timeouts and shutdown.

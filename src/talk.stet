@@ -14,6 +14,7 @@ import ./state { database }
 
 const max_batch_commands = 1_000
 const max_batch_bytes = 1 << 20
+const max_read_ahead = 64 << 20
 const shutdown_check_interval = 1s
 
 pub const options: listener.Options = listener.Options {
@@ -21,7 +22,10 @@ pub const options: listener.Options = listener.Options {
   request_read_timeout: 30s,
   shutdown_timeout: 4s,
   files_per_connection: 0,
-  memory_per_connection: 512 << 10,  // enough for the largest page, if its client is slow to read
+
+  // This is enough for the largest page, if its client is slow to read. It leaves out the requests
+  // that are read ahead, since the listener takes those in only while memory is plentiful.
+  memory_per_connection: 512 << 10,
 }
 
 pub fn handle_connection(edit connection: listener.Connection) {
@@ -33,18 +37,24 @@ pub fn handle_connection(edit connection: listener.Connection) {
     reply = respond(edit connection, line, edit has_peer_closed) catch e {
       match e {
         // The client may be speaking another protocol, so its later lines mustn't run as commands.
-        Rejection(:syntax) => return connection.send("ERR syntax\n")
+        Rejection(:syntax) => return send_reply(edit connection, "ERR syntax")
         Rejection(reason) => reason.reply()
         listener.EndReason(reason) => fail reason
         error.Error(failure) => {
           Log.line("the store failed: {failure}")
-          return connection.send("ERR unavailable\n")
+          return send_reply(edit connection, "ERR unavailable")
         }
       }
     }
 
-    connection.send("{reply}\n")
+    send_reply(edit connection, reply)
   }
+}
+
+// A client may still be writing requests, and not read until it's done. So this has to go on taking
+// them in, or each side would wait for the other.
+fn send_reply(edit connection: listener.Connection, reply: Str) {
+  connection.send_while_reading("{reply}\n", max_read_ahead)
 }
 
 fn respond(edit connection: listener.Connection, line: [u8], edit has_peer_closed: Bool) -> Text {
@@ -75,7 +85,6 @@ fn wait_for_message(
   edit has_peer_closed: Bool,
 ) {
   deadline = Clock.monotonic() + timeout
-  connection.flush()
   while Clock.monotonic() < deadline and not has_peer_closed and not listener.is_draining() {
     (frontier, has_message) = store.read_state(
       database.state(),
