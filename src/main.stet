@@ -13,6 +13,7 @@ import ./talk
 
 // Every write is a batch of commands, so the claims in commands.stet cover them all.
 claim never uses saved_state.Database.change except [talk.save]
+claim never uses saved_state.Database.write  // which is how an HTTP route would edit the store
 
 data Options is cli.Cli {
   listen: net.Address,  // where clients connect
