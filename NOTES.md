@@ -2,9 +2,11 @@
 
 ## Open questions
 - **Who declares a producer idle?** Any client does, with `IDLE`. The server never does it by a timer, because publishing can't be undone, and a slow producer looks just like a dead one.
-- **What is published when every producer is idle?** Nothing more. The spec could be read as "everything", but then one message dated far ahead would make all later ones late. What's buffered waits until an active producer passes it.
+- **What is published when every producer is idle?** Nothing more. The spec could be read as "everything", but then one message dated far ahead would make all later ones late. What's buffered waits until an active producer passes it. So the order of the last two `IDLE`s matters: if the faster producer goes first, its messages wait until it's resumed, though both are idle.
 - **What if a new producer sends a time that's already published?** It has broken no promise, so the message goes to the late queue, like an idle producer's.
-- **Who may connect?** The spec names no users, so there's no sign-in, and any client may act under any name. Watermarks are trusted too: if every active producer promises a time far ahead, the timeline goes there for good.
+- **Who may connect?** The spec names no users, so there's no sign-in, and any client may act under any name.
+- **Should a watermark far ahead be trusted?** It is: if every active producer promises a time far ahead, the timeline goes there for good. Say that one producer signs off with the highest watermark, and the others are later declared idle. Every message from then on is late, even after `RESUME`. So a producer that's finished should send `IDLE`. The alternative is a limit on how far the frontier may pass the latest message.
+- **Should the server refuse data that may be incomplete?** It refuses the damage that its store can detect. But if the journal is cut short after a crash, as by a partial copy, that looks like an unfinished write, and the server starts with an earlier timeline. A missing folder starts an empty one, unless `DATA_THERE=1` is set. Refusing more would mean that a restart after a crash could need an operator.
 
 ## Rules that must always hold
 1. The timeline never goes backward, and what I've read from it is the same on every replay.

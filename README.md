@@ -9,6 +9,8 @@ Producers send timestamped messages, and *watermarks*, which are promises to sen
     stet build
     tmp/main --listen 127.0.0.1:7400 --data data
 
+After the first start, set `DATA_THERE=1`, so that the server refuses a missing or mistyped folder and doesn't begin a new timeline.
+
 There's no sign-in or encryption, so listen only where every client is trusted. Connect with any line-based client, and type what's on the left:
 
     JOIN web                    OK active 0 0
