@@ -188,6 +188,34 @@ test "every waiting read is answered early once its client has closed its sendin
   })
 }
 
+// ## Signing off
+
+const top = "9223372036854775807"
+
+test "the timeline goes on after an outage, though the only other producer had signed off" {
+  with_server(() => {
+    expect send("import", "JOIN import\nJOIN web") == "OK active 0 0\nOK active 0 0"
+    expect send("import", "SEND import 1 100 old") == "OK timeline"
+    expect send("import", "WATERMARK import 1 {top}") == "OK active 1 {top}"
+    expect send("web", "SEND web 1 120 login") == "OK timeline"
+    expect send("web", "WATERMARK web 1 110") == "OK active 1 110"
+    expect send("web", "BLOCKER") == "OK 110 web 110"
+    expect send("operator", "IDLE web") == "OK idle 1 110"
+    expect send("operator", "READ start 10") == "OK 2\n100:import:1 old\n120:web:1 login"
+    expect send("operator", "BLOCKER") == "OK 121 import {top}"
+
+    kill()
+    start([])
+    expect send("after", "BLOCKER") == "OK 121 import {top}"
+    expect send("after", "RESUME web") == "OK active 1 110"
+    expect send("after", "SEND web 2 500 logout") == "OK timeline"
+    expect send("after", "READ 120:web:1 10") == "OK 0"
+    expect send("after", "WATERMARK web 2 600") == "OK active 2 600"
+    expect send("after", "READ 120:web:1 10") == "OK 1\n500:web:2 logout"
+    expect send("after", "BLOCKER") == "OK 600 web 600"
+  })
+}
+
 // ## The model
 
 type Restart = kill | power_loss | shutdown
