@@ -98,6 +98,9 @@ fn run(edit state: State, command: Command) -> Text {
   // can't be in `State.rules`, since a batch may go on to add or resume a producer that's behind.
   claim state.has_waited_for_all((old state).frontier)
 
+  // Nor does it run on past the times that producers have named, and make their next messages late.
+  claim state.has_stopped_at_a_named_time((old state).frontier)
+
   // A producer's status, count and watermark are recorded as asked, and nothing else changes them.
   claim if succeeds {
     every name: Name {

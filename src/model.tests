@@ -22,6 +22,7 @@ type Step =
   | reuse_for_payload(u8, Payload)
   | watermark(Who, TimeChoice)
   | miscounted_watermark(Who, TimeChoice, sent: Count)
+  | sign_off(Who)
   | join(Who)
   | idle(Who)
   | resume(Who)
@@ -29,8 +30,11 @@ type Step =
   | read(Place?, Count)
   | read_late(after: Count, Count)
 
-// The steps of a batch are sent together.
-pub type Story { times: [MessageTime; 6], batches: List<List<Step>> }
+// The steps of a batch are sent together. A producer that has signed off has little left to do, so
+// only some stories take those steps.
+pub type Story { times: [MessageTime; 6], has_sign_offs: Bool, batches: List<List<Step>> }
+
+const highest_watermark = 9_223_372_036_854_775_807
 
 // A request, and the reply that the server should give.
 pub data Exchange { request: Text, reply: Text }
@@ -100,10 +104,15 @@ fn Model.promises(self) -> List<(Int, Text)> {
 
 fn Model.publish(edit self) {
   (promised, _) = @promises().first() else return
-  if promised > @passed { @passed = promised }
   due = @buffer.filter(event => event.time < promised)
   @published += due.sorted_by(event => (event.time, event.name[..], event.number))
   @buffer.retain(event => event.time >= promised)
+
+  if promised < highest_watermark {
+    @passed = max(@passed, promised)
+  } else if @published.last() is some(last) {
+    @passed = max(@passed, last.time + 1)
+  }
 }
 
 fn Model.index_of(self, position: Str) -> Int? {
@@ -193,6 +202,7 @@ fn Model.take_step(edit self, step: Step) -> Exchange? {
       @send_step(Event { ..try pick(@stored(), choice), payload })
     :watermark(who, time) => @watermark_step(who.name, @sent_by(who), @times[time])
     :miscounted_watermark(who, time, sent) => @watermark_step(who.name, sent, @times[time])
+    :sign_off(who) => @watermark_step(who.name, @sent_by(who), highest_watermark)
     :join(who) => {
       source = @sources.get_or_insert(who.name, Source {})
       Exchange { request: "JOIN {who.name}", reply: "OK {source.line()}" }
@@ -218,6 +228,7 @@ pub fn Story.exchanges(self) -> List<List<Exchange>> {
   for steps in [opening] + @batches + [ending] {
     var batch = List<Exchange>()
     for step in steps {
+      if step is :sign_off(_) and not @has_sign_offs { continue }
       batch.push(model.take_step(step) else continue)
       model.publish()
     }
@@ -238,11 +249,19 @@ fn check(story: Story) {
 
 test "the server agrees with the model after every step" (
   times: [MessageTime; 6],
+  has_sign_offs: Bool,
   steps: List<Step>,
 ) {
-  check(Story { times, batches: steps.map(step => [step]) })
+  check(Story { times, has_sign_offs, batches: steps.map(step => [step]) })
 }
 
 test "the server agrees with the model when commands come in batches" (story: Story) {
   check(story)
+}
+
+test "the server agrees with the model once the only active producer has signed off" (
+  story: Story,
+) {
+  opening: List<Step> = [:idle(:a), :sign_off(:b)]
+  check(Story { ..story, has_sign_offs: true, batches: [opening] + story.batches })
 }

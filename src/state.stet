@@ -196,6 +196,20 @@ pub spec fn State.has_waited_for_all(self, previous: Int) -> Bool {
     or (@frontier > previous and @has_active_producer() and @all_active_have_passed(@frontier))
 }
 
+// The frontier has stayed at `previous`, or has gone to a time that a producer named: an active
+// one's watermark, unless it has signed off, or the time just past a message on the timeline.
+pub spec fn State.has_stopped_at_a_named_time(self, previous: Int) -> Bool {
+  is_promised = @frontier < Int.max_value() and any name: Name {
+    @producers.row(name) is some(row) and row.status is :active and row.watermark == @frontier
+  }
+
+  is_just_past_a_message = any position: Position {
+    @log.row(position) is not none and position.time + 1 == @frontier
+  }
+
+  @frontier == previous or is_promised or is_just_past_a_message
+}
+
 // Nothing that every active producer has passed is still waiting to be published.
 spec fn State.is_up_to_date(self) -> Bool {
   not (@has_active_producer() and @all_active_have_passed(@frontier + 1))
