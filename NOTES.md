@@ -5,17 +5,17 @@
 - **What is published when every producer is idle?** Nothing more. The spec could be read as "everything", but then one message dated far ahead would make all later ones late. What's buffered waits until an active producer passes it. So the order of the last two `IDLE`s matters: if the faster producer goes first, its messages wait until it's resumed, though both are idle.
 - **What if a new producer sends a time that's already published?** It has broken no promise, so the message goes to the late queue, like an idle producer's.
 - **Who may connect?** The spec names no users, so there's no sign-in, and any client may act under any name.
-- **Should a watermark far ahead be trusted?** It is: if every active producer promises a time far ahead, the timeline goes there for good. Say that one producer signs off with the highest watermark, and the others are later declared idle. Every message from then on is late, even after `RESUME`. So a producer that's finished should send `IDLE`. The alternative is a limit on how far the frontier may pass the latest message.
 - **Should the server refuse data that may be incomplete?** It refuses the damage that its store can detect. But if the journal is cut short after a crash, as by a partial copy, that looks like an unfinished write, and the server starts with an earlier timeline. A missing folder starts an empty one, unless `DATA_THERE=1` is set. Refusing more would mean that a restart after a crash could need an operator.
 
 ## Rules that must always hold
 1. The timeline never goes backward, and what I've read from it is the same on every replay.
 2. Messages are in order of time. Ties go by producer's name and then by sequence number, whichever arrived first.
-3. A time is published as soon as every active producer has passed it, and never before.
+3. While any producer is active, a message is published as soon as every active producer has passed its time, and never before.
 4. A message that the server confirmed is kept exactly once, through retries and crashes. Reading page by page shows it once, in the late queue or when it's published.
 5. An idle producer's message goes to the late queue if its time has been published, and only then.
 6. My committed position is always a published one, and never moves back.
 7. A producer is never forgotten, and its count of messages and its watermark never go down.
+8. While all active producers have signed off, the frontier moves no further than just past the timeline's last message.
 
 ## Other rules
 - A message at exactly a watermark's time is still allowed, so that time isn't published yet.
@@ -25,6 +25,7 @@
 - Only `RESUME` makes an idle producer active. Its messages and watermarks are taken meanwhile.
 - A new producer's watermark is 0. One that joins or resumes behind the frontier holds it still until it catches up, and its messages from before the frontier are late. So join every producer before the first watermark.
 - Names are compared by their bytes. If several producers have the lowest watermark, `BLOCKER` names the first.
+- A data folder opens with the frontier that it was saved with, even the highest.
 - A consumer replays by reading from an earlier position, since it can't commit one. Positions in the late queue aren't committed.
 - A waiting read is answered early if the server is stopping or the client closes its sending side.
 - Nothing is ever deleted. There's room for 100,000 producers and 100,000 consumers, and for as many messages as the disk holds.

@@ -34,7 +34,7 @@ There's no sign-in or encryption, so listen only where every client is trusted. 
 A request is a line of UTF-8, with one space between words. Replies come in order, and a write is confirmed only once it's on disk. For speed, send many requests without waiting for each reply. You can send 64 MB of them before you read any, or less if the server is short of memory. To send more, read the replies as you go, or the connection stalls and is reset after a minute.
 
 - A **name** is 1 to 64 ASCII letters, digits, `-`, `_` or `.`.
-- A **time** is a whole number from 0 to 2^63 - 2, in any unit that the producers agree on. A watermark may be one higher.
+- A **time** is a whole number from 0 to 2^63 - 2, in any unit that the producers agree on. A watermark may be one higher, which signs its producer off.
 - Each producer gives its messages the **sequence** numbers 1, 2, 3 and so on. Their times may be in any order.
 - A **payload** is the rest of the line, up to 65,536 bytes, with no CR.
 - A **position** is `time:producer:sequence`, and the timeline is sorted by those three in turn.
@@ -56,15 +56,25 @@ A listing is `OK n` and then n lines. It ends at 1,000 lines or about 256 KB of 
 
 A rejected request gets `ERR word` and changes nothing. [src/rejection.stet](src/rejection.stet) explains each word but two: `too_long` is for an oversized line, and `unavailable` means that the server is full or its disk failed. Those two and `syntax` close the connection. After `ERR unavailable` or no reply, a write may or may not have been saved, so connect and send it again.
 
+## Signing off
+
+A producer that has no more to send *signs off* with the highest watermark, 9223372036854775807. It then holds nothing back, but it names no time for the frontier to go to.
+
+While there are active producers and all of them have signed off, every buffered message is published, whoever sent it. The frontier goes to one more than the time of the timeline's last message, unless it's already later or the timeline is empty. So a producer that joins or resumes can carry on from there. If an idle producer gets a message into the timeline meanwhile, that's published at once, and its next one is late unless it has a later time.
+
+**Every other watermark is trusted, however far ahead, and can't be taken back.** So check the unit. If a producer promises nanoseconds where the rest use milliseconds, the frontier goes there for good as soon as the rest are idle or have signed off. From then on, no message that's dated in milliseconds can reach the timeline.
+
 ## What's proved
 
-The proofs begin at a parsed request, and end at the stored state or at a page of messages. They assume that the store library works as documented, and they're about calls that don't panic. Four of them hold for data that began as an empty folder, and nothing checks an existing folder against them: that messages are kept once, that a retry gets its first reply, that the frontier never lags, and that the late queue's numbers lead to every message in it.
+The proofs begin at a parsed request, and end at the stored state or at a page of messages. They assume that the store library works as documented, and they're about calls that don't panic. Four of them hold for data that began as an empty folder, and nothing checks an existing folder against them: that messages are kept once, that a retry gets its first reply, that publishing never lags, and that the late queue's numbers lead to every message in it.
 
 **Writing**
 - Only one function writes to the store, and a batch's commands run once each and in order. That this one-line function does nothing but run a batch is only tested.
 - A command is accepted exactly when the rules above and in NOTES.md allow it. A rejected one changes nothing.
 - No batch moves the frontier back, edits or removes a stored message, or adds one to the part that's published.
-- No command moves the frontier to a time that an active producer hasn't passed, or moves it with none active. Nor does it lag behind what they've all passed. The blocker is the active producer with the lowest watermark, and of several, the first by name.
+- No command moves the frontier to a time that an active producer hasn't passed, or moves it with none active. It moves only to the watermark of an active producer that hasn't signed off, or to just past a message on the timeline.
+- While any producer is active, no message that they've all passed is left unpublished. Nor does the frontier lag behind their lowest watermark, unless they've all signed off.
+- The blocker is the active producer with the lowest watermark, and of several, the first by name.
 - A producer's status, count and watermark are recorded as asked, and nothing else changes them. It's never forgotten, and its count and watermark never go down.
 - A confirmed message is stored where its reply says, and a retry gets the same reply. A new one goes to the late queue exactly if its time is published.
 - Each used sequence number has one message, in just one of the log and the late queue, and there are no other messages.

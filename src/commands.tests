@@ -1,4 +1,4 @@
-import ./helpers { send }
+import ./helpers { send, top }
 
 fn state_after(lines: [Str]) -> State {
   var state = State.new()
@@ -183,6 +183,34 @@ test "the earliest and the latest times can both be published" {
   ])
   expect send(edit state, "READ start 9223372036854775807")
     == "OK 2\n0:a:2 first\n9223372036854775806:a:1 last"
+}
+
+test "signing off with an empty timeline leaves every time open to a new producer" {
+  var state = state_after(["JOIN a", "WATERMARK a 0 {top}"])
+  expect send(edit state, "BLOCKER") == "OK 0 a {top}"
+  expect send(edit state, "JOIN b") == "OK active 0 0"
+  expect send(edit state, "SEND b 1 0 x") == "OK timeline"
+  expect send(edit state, "READ start 10") == "OK 0"
+  expect send(edit state, "WATERMARK b 1 {top}") == "OK active 1 {top}"
+  expect send(edit state, "READ start 10") == "OK 1\n0:b:1 x"
+  expect send(edit state, "BLOCKER") == "OK 1 a {top}"
+}
+
+test "a producer that signs off while it's idle publishes the buffer only when it resumes" {
+  var state =
+    state_after(["JOIN a", "JOIN b", "SEND a 1 40 x", "IDLE a", "IDLE b", "WATERMARK b 0 {top}"])
+  expect send(edit state, "BLOCKER") == "OK 0"
+  expect send(edit state, "RESUME b") == "OK active 0 {top}"
+  expect send(edit state, "BLOCKER") == "OK 41 b {top}"
+}
+
+test "every watermark but the highest is trusted, however far ahead it is" {
+  var state = state_after(["JOIN a", "WATERMARK a 0 {top - 1}"])
+  expect send(edit state, "BLOCKER") == "OK {top - 1} a {top - 1}"
+  expect send(edit state, "SEND a 1 {top - 1} x") == "OK timeline"
+  expect send(edit state, "WATERMARK a 1 {top}") == "OK active 1 {top}"
+  expect send(edit state, "BLOCKER") == "OK {top} a {top}"
+  expect send(edit state, "READ start 10") == "OK 1\n{top - 1}:a:1 x"
 }
 
 test "late messages are listed as they arrived, and stay out of the timeline" {

@@ -4,6 +4,9 @@ import ./protocol
 import ./queries
 import ./state { State }
 
+// The highest watermark, by which a producer signs off.
+pub const top = 9_223_372_036_854_775_807
+
 fn respond(edit state: State, line: Str) -> Text {
   match protocol.parse(line) {
     :command(command) => commands.run_all(edit state, [command])

@@ -4,6 +4,7 @@ import server/fakes
 import server/scenarios {
   checkpoint, close, kill, power_loss, send_sigterm, set_disk_fault, start, wait, write_bytes,
 }
+import ./helpers { top }
 import ./model { Story }
 
 with scenarios
@@ -190,8 +191,6 @@ test "every waiting read is answered early once its client has closed its sendin
 
 // ## Signing off
 
-const top = "9223372036854775807"
-
 test "the timeline goes on after an outage, though the only other producer had signed off" {
   with_server(() => {
     expect send("import", "JOIN import\nJOIN web") == "OK active 0 0\nOK active 0 0"
@@ -213,6 +212,14 @@ test "the timeline goes on after an outage, though the only other producer had s
     expect send("after", "WATERMARK web 2 600") == "OK active 2 600"
     expect send("after", "READ 120:web:1 10") == "OK 1\n500:web:2 logout"
     expect send("after", "BLOCKER") == "OK 600 web 600"
+
+    // With nobody to wait for, each message is published before the batch's next one is judged.
+    expect send("after", "IDLE web\nBLOCKER") == "OK idle 2 600\nOK 600 import {top}"
+    expect send("audit", "READ 500:web:2 10 60000") == ""
+    batch = "SEND web 3 700 x\nSEND web 4 700 y\nSEND web 3 700 x\nSEND import 2 800 z"
+    expect send("after", batch) == "OK timeline\nOK late\nOK timeline\nERR promise"
+    expect receive("audit") == "OK 1\n700:web:3 x\n"
+    expect send("after", "BLOCKER") == "OK 701 import {top}"
   })
 }
 

@@ -1,7 +1,7 @@
 // Compares the server's replies with a slow model, written from SPEC.md, NOTES.md and README.md.
 // Unlike the server, the model moves each message from a buffer to the end of a list when it's
 // published.
-import ./helpers { send_batch }
+import ./helpers { send_batch, top }
 import ./message { MessageTime, Payload }
 import ./state { State }
 
@@ -33,8 +33,6 @@ type Step =
 // The steps of a batch are sent together. A producer that has signed off has little left to do, so
 // only some stories take those steps.
 pub type Story { times: [MessageTime; 6], has_sign_offs: Bool, batches: List<List<Step>> }
-
-const highest_watermark = 9_223_372_036_854_775_807
 
 // A request, and the reply that the server should give.
 pub data Exchange { request: Text, reply: Text }
@@ -108,7 +106,7 @@ fn Model.publish(edit self) {
   @published += due.sorted_by(event => (event.time, event.name[..], event.number))
   @buffer.retain(event => event.time >= promised)
 
-  if promised < highest_watermark {
+  if promised < top {
     @passed = max(@passed, promised)
   } else if @published.last() is some(last) {
     @passed = max(@passed, last.time + 1)
@@ -202,7 +200,7 @@ fn Model.take_step(edit self, step: Step) -> Exchange? {
       @send_step(Event { ..try pick(@stored(), choice), payload })
     :watermark(who, time) => @watermark_step(who.name, @sent_by(who), @times[time])
     :miscounted_watermark(who, time, sent) => @watermark_step(who.name, sent, @times[time])
-    :sign_off(who) => @watermark_step(who.name, @sent_by(who), highest_watermark)
+    :sign_off(who) => @watermark_step(who.name, @sent_by(who), top)
     :join(who) => {
       source = @sources.get_or_insert(who.name, Source {})
       Exchange { request: "JOIN {who.name}", reply: "OK {source.line()}" }

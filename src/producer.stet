@@ -11,6 +11,9 @@ pub data Producer {
 
 pub fn Producer.summary(self) -> Text { "{@status.name} {@received} {@watermark}" }
 
+// A producer sends the highest watermark to say that it has no more messages.
+pub fn Producer.has_signed_off(self) -> Bool { @watermark == Int.max_value() }
+
 pub type Destination = timeline | late
 
 // Decides where the producer's next message goes, when the times before `frontier` have been

@@ -210,16 +210,20 @@ pub spec fn State.has_stopped_at_a_named_time(self, previous: Int) -> Bool {
   @frontier == previous or is_promised or is_just_past_a_message
 }
 
-// Nothing that every active producer has passed is still waiting to be published.
+// Nothing that every active producer has passed is still waiting to be published. Once they've all
+// signed off, that's every message, but not every time.
 spec fn State.is_up_to_date(self) -> Bool {
-  not (@has_active_producer() and @all_active_have_passed(@frontier + 1))
+  if not @has_active_producer() { return true }
+  have_all_signed_off = @all_active_have_passed(Int.max_value())
+  if not have_all_signed_off { return not @all_active_have_passed(@frontier + 1) }
+  every position: Position {
+    if @log.row(position) is not none { position.time < @frontier }
+  }
 }
 
 // The frontier has gone from `previous` as far as the active producers allow, and no further.
 spec fn State.has_advanced_from(self, previous: Int) -> Bool {
-  if not @has_active_producer() { return @frontier == previous }
-  is_allowed = @frontier == previous or @all_active_have_passed(@frontier)
-  @frontier >= previous and is_allowed and not @all_active_have_passed(@frontier + 1)
+  @has_waited_for_all(previous) and @has_stopped_at_a_named_time(previous) and @is_up_to_date()
 }
 
 // Returns the active producer with the lowest watermark, and of several, the first by name.
@@ -250,7 +254,21 @@ fn State.publish(edit self) {
   claim @has_advanced_from(old @frontier)
 
   (_, slowest) = @blocker() else return
-  @frontier = max(@frontier, slowest.watermark)
+  if not slowest.has_signed_off() {
+    @frontier = max(@frontier, slowest.watermark)
+  } else if @last_in_log() is some(last) {
+    // They've all signed off. The times after this message stay open to one that joins or resumes.
+    @frontier = max(@frontier, last.time + 1)
+  }
+}
+
+fn State.last_in_log(self) -> Position? {
+  claim if result is some(last) { @log.row(last) is not none }
+  claim every position: Position {
+    if @log.row(position) is not none { result is some(last) and position.time <= last.time }
+  }
+
+  @log.all().reversed().limit(1).keys().first()
 }
 
 // ## Messages
@@ -285,6 +303,7 @@ pub fn State.receive(edit self, message: Message) -> Destination {
   claim if fails or (old self).has_used_sequence(message.position) { identical(self, old self) }
   claim @follows(old self)
   claim if (old self).is_valid() { @is_valid() }
+  claim @has_waited_for_all(old @frontier) and @has_stopped_at_a_named_time(old @frontier)
 
   // A retry gets its first reply, however far the timeline has moved.
   claim if (old self).is_valid() and (old self).has_put_in(:timeline, message) {
@@ -307,6 +326,9 @@ pub fn State.receive(edit self, message: Message) -> Destination {
   }
 
   @producers.put(position.producer, Producer { ..sender, received: position.sequence })
+
+  // An active sender still holds its own message back, but nobody may be holding an idle one's.
+  if destination is :timeline and sender.status is :idle { @publish() }
   destination
 }
 

@@ -1,5 +1,6 @@
 import sim
 import tasks
+import ./helpers { top }
 
 test "there's room for 100,000 producers and 100,000 consumers" {
   state = State.new()
@@ -28,6 +29,14 @@ test "only a new consumer counts against the quota" {
   state.commit("audit", at(5))
   expect state.commit("billing", at(5)) fails Rejection.quota
   state.commit("audit", at(5))
+}
+
+test "a frontier that was saved far past the last message stays there" {
+  var state = State { frontier: top }
+  state.log.put(at(5), Entry { payload: "x" })
+  state.producers.put("a", Producer { received: 1, watermark: top })
+  _ = state.promise("a", 1, top)
+  expect state.frontier == top
 }
 
 test "a read of the late queue stops rather than pass over a number" {
