@@ -1,11 +1,7 @@
 # Notes
 
 ## Open questions
-- **Who declares a producer idle?** Any client does, with `IDLE`. The server never does it by a timer, because publishing can't be undone, and a slow producer looks just like a dead one.
-- **What is published when every producer is idle?** Nothing more. The spec could be read as "everything", but then one message dated far ahead would make all later ones late. What's buffered waits until an active producer passes it. So the order of the last two `IDLE`s matters: if the faster producer goes first, its messages wait until it's resumed, though both are idle.
-- **What if a new producer sends a time that's already published?** It has broken no promise, so the message goes to the late queue, like an idle producer's.
-- **Who may connect?** The spec names no users, so there's no sign-in, and any client may act under any name.
-- **Should the server refuse data that may be incomplete?** It refuses the damage that its store can detect. But if the journal is cut short after a crash, as by a partial copy, that looks like an unfinished write, and the server starts with an earlier timeline. A missing folder starts an empty one, unless `DATA_THERE=1` is set. Refusing more would mean that a restart after a crash could need an operator.
+None.
 
 ## Rules that must always hold
 1. The timeline never goes backward, and what I've read from it is the same on every replay.
@@ -22,8 +18,10 @@
 - A message that's earlier than its producer's own watermark is refused, unless the producer is idle and the time is published.
 - A refused message doesn't use up its sequence number. Messages and watermarks that count it get `ERR gap` until the producer fills that number.
 - A watermark that's lower than the last one is confirmed and ignored, so an upload can be replayed whole.
-- Only `RESUME` makes an idle producer active. Its messages and watermarks are taken meanwhile.
+- Only `IDLE` makes a producer idle, and only `RESUME` makes it active again. Its messages and watermarks are taken meanwhile.
+- Nothing more is published while every producer is idle. So the order of the last `IDLE`s can delay a message, but loses none.
 - A new producer's watermark is 0. One that joins or resumes behind the frontier holds it still until it catches up, and its messages from before the frontier are late. So join every producer before the first watermark.
+- Any client may act under any name.
 - Names are compared by their bytes. If several producers have the lowest watermark, `BLOCKER` names the first.
 - A data folder opens with the frontier that it was saved with, even the highest.
 - A consumer replays by reading from an earlier position, since it can't commit one. Positions in the late queue aren't committed.

@@ -11,6 +11,8 @@ Producers send timestamped messages, and *watermarks*, which are promises to sen
 
 After the first start, set `DATA_THERE=1`, so that the server refuses a missing or mistyped folder and doesn't begin a new timeline.
 
+A partial copy of the folder may hold an earlier timeline. The server can't tell a journal that was cut short from a write that a crash left unfinished, so it starts with what's there.
+
 There's no sign-in or encryption, so listen only where every client is trusted. Connect with any line-based client, and type what's on the left:
 
     JOIN web                    OK active 0 0
