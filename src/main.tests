@@ -277,6 +277,21 @@ test "a message that races its producer's IDLE is either published or late, as i
   })
 }
 
+test "when all have signed off, one of two messages that race for a time is published at once" {
+  with_server(() => {
+    setup = "JOIN import\nWATERMARK import 0 {top}\nJOIN a\nJOIN b\nIDLE a\nIDLE b\nBLOCKER"
+    expect send("operator", setup).ends_with("OK 0 import {top}")
+    names = ["a", "b"]
+    replies = simulate(only: [], () => tasks.map(names, name => send(name, "SEND {name} 1 7 x")))
+    expect replies.sorted() == ["OK late", "OK timeline"]
+
+    (first, second) = if replies[0] == "OK timeline" { ("a", "b") } else { ("b", "a") }
+    expect send("audit", "READ start 9") == "OK 1\n7:{first}:1 x"
+    expect send("audit", "LATE 0 9") == "OK 1\n1 7:{second}:1 x"
+    expect send("audit", "BLOCKER") == "OK 8 import {top}"
+  })
+}
+
 test "producers that send at once get the same timeline in every order" {
   with_server(() => {
     names = ["c", "a", "b"]

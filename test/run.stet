@@ -1,7 +1,7 @@
 // Tries the built server with real sockets and a real disk. Producers upload a backlog at once,
 // with the largest names and payloads. It's all published by one IDLE, and replayed after a kill,
 // along with a late queue of the idle producer's messages. One client sends as much as it may
-// before it reads a reply.
+// before it reads a reply. Last, the producers sign off, which publishes a backlog from the disk.
 import exec
 import net
 import settings
@@ -11,6 +11,7 @@ import server/listener
 const producer_count = 8
 const messages_each = 10_000
 const batch_size = 500
+const top = 9_223_372_036_854_775_807
 
 fn name_of(producer: Int) -> Text { producer.zero_pad(64) }
 
@@ -119,6 +120,27 @@ fn send_before_reading(edit client: listener.Connection) {
   for _ in 0..retries { check_line(edit client, "OK late") }
 }
 
+// Uploads more of the idle producer's messages, all on time. Its late ones were round 0.
+fn send_as_slow(edit client: listener.Connection, round: Int, time_at: fn(Int) -> Int) {
+  lines = List.filled_by(messages_each, i => {
+    "SEND slow {round * messages_each + i + 1} {time_at(i)} {payload_at(i)}\n"
+  })
+
+  client.send(lines.join(""))
+  for _ in lines { check_line(edit client, "OK timeline") }
+}
+
+fn sign_off_all(edit client: listener.Connection) {
+  for producer in 0..producer_count {
+    promise = "{messages_each} {top}"
+    check_reply(edit client, "WATERMARK {name_of(producer)} {promise}", "OK active {promise}")
+  }
+}
+
+fn check_signed_off_at(edit client: listener.Connection, frontier: Int) {
+  check_reply(edit client, "BLOCKER", "OK {frontier} {name_of(0)} {top}")
+}
+
 fn start_server(port: net.Port) -> exec.Child {
   program = Env.get("PROGRAM") else panic("PROGRAM isn't set")
   command = exec.any_program(program, ["--listen", "127.0.0.1:{port}"])
@@ -144,6 +166,7 @@ fn main() {
     check_timeline(edit client)
     check_late_queue(edit client)
     send_before_reading(edit client)
+    send_as_slow(edit client, 1, i => 2 * messages_each - 1 - i)
   })
 
   if exec.stop(server, :kill, 10s) is not :killed(_) { panic("the server wasn't killed") }
@@ -151,6 +174,10 @@ fn main() {
   with_client(port, client => {
     check_timeline(edit client)
     check_late_queue(edit client)
+    sign_off_all(edit client)
+    check_signed_off_at(edit client, 2 * messages_each)
+    send_as_slow(edit client, 2, i => 2 * messages_each + i)
+    check_signed_off_at(edit client, 3 * messages_each)
   })
 
   if exec.stop(restarted, :term, 30s) is not :exited(0) { panic("the server didn't stop cleanly") }
