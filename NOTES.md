@@ -4,14 +4,18 @@
 None.
 
 ## Rules that must always hold
-1. The timeline never goes backward, and what I've read from it is the same on every replay.
+1. The timeline never goes backward, and what I've read from it is the same on every replay. Only a replay of deleted messages is refused.
 2. Messages are in order of time. Ties go by producer's name and then by sequence number, whichever arrived first.
 3. While any producer is active, a message is published as soon as every active producer has passed its time, and never before.
-4. A message that the server confirmed is kept exactly once, through retries and crashes. Reading page by page shows it once, in the late queue or when it's published.
+4. A message that the server confirmed is kept exactly once, through retries and crashes, until it's trimmed. Reading page by page shows it once, in the late queue or when it's published.
 5. An idle producer's message goes to the late queue if its time has been published, and only then.
-6. My committed position is always a published one, and never moves back.
+6. My committed position is always a published one or the base, and never moves back. It lasts until I'm forgotten.
 7. A producer is never forgotten, and its count of messages and its watermark never go down.
 8. While all active producers have signed off, the frontier moves no further than just past the timeline's last message.
+9. A message is deleted only if it's published, is earlier than a time given to `TRIM`, and every consumer has committed it or a later one.
+10. A read gives just what it would have given with no trimming, or is refused. It never skips a message, and I can always read on from my committed position.
+11. A deleted message's sequence number stays used, so no retry brings it back.
+12. The horizon never goes back. A trim takes effect whole and at once, and no reply depends on how much of its space has come back.
 
 ## Other rules
 - A message at exactly a watermark's time is still allowed, so that time isn't published yet.
@@ -26,5 +30,9 @@ None.
 - A data folder opens with the frontier that it was saved with, even the highest.
 - A consumer replays by reading from an earlier position, since it can't commit one. Positions in the late queue aren't committed.
 - A waiting read is answered early if the server is stopping or the client closes its sending side.
-- Nothing is ever deleted. There's room for 100,000 producers and 100,000 consumers, and for as many messages as the disk holds.
+- Only a consumer that has committed holds a trim back. One that has only read doesn't.
+- A trim that a consumer held back isn't remembered, so the rest waits for another `TRIM`.
+- A position that's earlier than the horizon, and isn't the base, gets `ERR trimmed` whether or not a message was ever there. That comes before `ERR backward` and `ERR quota`.
+- Trimming millions of messages delays no reply by more than a second, and a server that's never trimmed pays nothing for it.
+- There's room for 100,000 producers and 100,000 consumers, and for as many messages as the disk holds.
 - A connection is closed after five minutes of silence, or if one line takes 30 seconds to arrive. That doesn't make its producer idle.
