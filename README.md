@@ -53,6 +53,7 @@ A request is a line of UTF-8, with one space between words. Replies come in orde
 | `LATE after count` | lines of `number position payload` | `after` is a number, or 0 to begin. |
 | `COMMIT consumer position` | `OK` | Saves the last position that a consumer has dealt with. |
 | `POSITION consumer` | `OK position` or `OK start` | Says where it should read on from. |
+| `CONSUMERS [after]` | lines of `consumer position` | Lists those that have committed, by name. |
 
 A listing is `OK n` and then n lines. It ends at 1,000 lines or about 256 KB of payloads, so ask again until you get `OK 0`.
 
@@ -95,7 +96,7 @@ The proofs begin at a parsed request, and end at the stored state or at a page o
 ## What's only tested
 
 - Parsing, gathering pipelined lines into a batch, and sending the replies in order, even to a client that's still writing.
-- The text of the replies, apart from those to an accepted `SEND`. That includes which `ERR` is given, and that `READ`, `LATE`, `BLOCKER` and `POSITION` ask for and print what's proved above. `PRODUCERS` has no proof.
+- The text of the replies, apart from those to an accepted `SEND`. That includes which `ERR` is given, and that `READ`, `LATE`, `BLOCKER` and `POSITION` ask for and print what's proved above. `PRODUCERS` and `CONSUMERS` have no proof.
 - The limits on a page's lines and bytes, and on the number of producers and consumers.
 - Waiting reads, timeouts and shutdown.
 - That confirmed writes survive crashes and disk faults.

@@ -273,3 +273,14 @@ test "each consumer commits its own position, which is published and only moves 
   expect send(edit state, "POSITION audit") == "OK 50:db:3"
   expect send(edit state, "POSITION billing") == "OK 50:db:2"
 }
+
+test "consumers are listed by name, 1,000 at a time" {
+  var state = state_after(["JOIN a", "SEND a 1 10 x", "WATERMARK a 1 20"])
+  expect send(edit state, "CONSUMERS") == "OK 0"
+  for name in reverse 1_000..2_001 { _ = send(edit state, "COMMIT {name} 10:a:1") }
+
+  expect send(edit state, "CONSUMERS").starts_with("OK 1000\n1000 10:a:1\n1001 10:a:1\n")
+  expect send(edit state, "CONSUMERS 1999") == "OK 1\n2000 10:a:1"
+  expect send(edit state, "CONSUMERS 2000") == "OK 0"
+  expect send(edit state, "CONSUMERS a:b") == "ERR invalid"
+}

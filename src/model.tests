@@ -149,7 +149,9 @@ fn Model.inspection(self) -> List<Exchange> {
     Exchange { request: "POSITION {who.name}", reply: "OK {position}" }
   })
 
+  consumers = @commits.map((name, index) => "{name} {@published[index].position()}").sorted()
   positions + [
+    Exchange { request: "CONSUMERS", reply: listing(consumers) },
     Exchange { request: "BLOCKER", reply: "OK {@passed}{blocker}" },
     Exchange { request: "PRODUCERS", reply: listing(producers) },
     @read("start", 999),

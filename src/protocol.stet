@@ -26,6 +26,7 @@ pub type Query =
   | timeline(after: Position?, count: Count)
   | late(after: Int, count: Count)
   | position(consumer: Name)
+  | consumers(after: Name?)
 
 pub type Count = Int where 1 <= it
 
@@ -43,6 +44,8 @@ pub fn parse(line: [u8]) -> Request {
     ["RESUME", name] => :command(:set_status(parse_name(name), :active))
     ["COMMIT", name, position] => :command(:commit(parse_name(name), parse_position(position)))
     ["POSITION", name] => :query(:position(parse_name(name)))
+    ["CONSUMERS"] => :query(:consumers(none))
+    ["CONSUMERS", after] => :query(:consumers(parse_name(after)))
     ["BLOCKER"] => :query(:blocker)
     ["PRODUCERS"] => :query(:producers(none))
     ["PRODUCERS", after] => :query(:producers(parse_name(after)))

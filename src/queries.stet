@@ -10,6 +10,10 @@ pub fn run(state: State, query: Query) -> Text {
       position = state.committed(name) else return "OK start"
       "OK {position.text()}"
     }
+    :consumers(after) => {
+      page = state.consumers.all().after(after).limit(max_page_lines)
+      listing(page.map(row => "{row.key()} {row.value().committed.text()}"))
+    }
     :blocker => {
       (name, slowest) = state.blocker() else return "OK {state.frontier}"
       "OK {state.frontier} {name} {slowest.watermark}"

@@ -30,11 +30,11 @@ pub ProducerIndexes is store.Indexes<Name, Producer> {
 
 pub type Producers = store.Table<Name, Producer, store.InMemory, ProducerIndexes>
 
-data Consumer { committed: Position }
+pub data Consumer { committed: Position }
 
 pub type State {
   pub readonly producers: Producers = store.Table(max_rows: max_producers),
-  consumers: store.Table<Name, Consumer> = store.Table(max_rows: max_consumers),
+  pub readonly consumers: store.Table<Name, Consumer> = store.Table(max_rows: max_consumers),
 
   // The log's messages that are earlier than the frontier are the timeline, and the rest are the
   // buffer. So publishing moves one number, however large the backlog is.
