@@ -54,6 +54,7 @@ A request is a line of UTF-8, with one space between words. Replies come in orde
 | `COMMIT consumer position` | `OK` | Saves the last position that a consumer has dealt with. |
 | `POSITION consumer` | `OK position` or `OK start` | Says where it should read on from. |
 | `CONSUMERS [after]` | lines of `consumer position` | Lists those that have committed, by name. |
+| `FORGET consumer` | `OK` | Makes it as if the consumer had never committed. |
 
 A listing is `OK n` and then n lines. It ends at 1,000 lines or about 256 KB of payloads, so ask again until you get `OK 0`.
 

@@ -11,8 +11,8 @@ import server/saved_state_disk
 import ./state { database }
 import ./talk
 
-// Every write is a batch of commands, so the claims in commands.stet cover them all.
-claim never uses saved_state.Database.change except [talk.save]
+// These are all the writers, so the claims in commands.stet and retention.stet cover every write.
+claim never uses saved_state.Database.change except [talk.save, talk.forget]
 claim never uses saved_state.Database.write  // which is how an HTTP route would edit the store
 
 data Options is cli.Cli {

@@ -223,6 +223,49 @@ test "the timeline goes on after an outage, though the only other producer had s
   })
 }
 
+// ## Trimming
+
+// Sends the requests in one write.
+fn check_exchanges(connection: Str, exchanges: [(Str, Str)]) {
+  requests = exchanges.map(exchange => exchange.0).join("\n")
+  expect send(connection, requests) == exchanges.map(exchange => exchange.1).join("\n")
+}
+
+// Publishes messages at the times 10 and 20, and takes the frontier to 30.
+fn publish_two() {
+  upload = "JOIN a\nSEND a 1 10 first payload\nSEND a 2 20 second payload\nWATERMARK a 2 30"
+  expect send("setup", upload).ends_with("OK active 2 30")
+}
+
+test "a consumer that's forgotten can begin again from an earlier position, in the same write" {
+  with_server(() => {
+    publish_two()
+    check_exchanges("audit", [
+      ("COMMIT audit 20:a:2", "OK"),
+      ("COMMIT billing 20:a:2", "OK"),
+      ("FORGET audit", "OK"),
+      ("FORGET nobody", "OK"),
+      ("FORGET billing", "OK"),
+      ("COMMIT audit 10:a:1", "OK"),
+      ("POSITION billing", "OK start"),
+    ])
+
+    power_loss()
+    start([])
+    expect send("after", "CONSUMERS") == "OK 1\naudit 10:a:1"
+  })
+}
+
+test "pipelined FORGETs share a write to a slow disk" {
+  with_server(() => {
+    publish_two()
+    _ = send("setup", List.filled_by(50, i => "COMMIT {i} 10:a:1").join("\n"))
+    set_disk_fault(:slow(1s))
+    expect send("setup", List.filled_by(50, i => "FORGET {i}").join("\n")).count("OK") == 50
+    expect send("setup", "CONSUMERS") == "OK 0"
+  })
+}
+
 // ## The model
 
 type Restart = kill | power_loss | shutdown

@@ -27,6 +27,7 @@ type Step =
   | idle(Who)
   | resume(Who)
   | commit(Who, Place)
+  | forget(Who)
   | read(Place?, Count)
   | read_late(after: Count, Count)
 
@@ -212,6 +213,10 @@ fn Model.take_step(edit self, step: Step) -> Exchange? {
     :commit(who, place) => {
       position = try @position_at(place)
       Exchange { request: "COMMIT {who.name} {position}", reply: @commit(who.name, position) }
+    }
+    :forget(who) => {
+      @commits.swap_remove(who.name)
+      Exchange { request: "FORGET {who.name}", reply: "OK" }
     }
     :read(none, count) => @read("start", count)
     :read(some(place), count) => @read(try @position_at(place), count)

@@ -10,6 +10,7 @@ const max_wait = 60s
 
 pub type Request =
   | command(Command)
+  | forget(consumer: Name)
   | query(Query)
   | waiting_read(after: Position?, count: Count, timeout: Duration)
 
@@ -43,6 +44,7 @@ pub fn parse(line: [u8]) -> Request {
     ["IDLE", name] => :command(:set_status(parse_name(name), :idle))
     ["RESUME", name] => :command(:set_status(parse_name(name), :active))
     ["COMMIT", name, position] => :command(:commit(parse_name(name), parse_position(position)))
+    ["FORGET", name] => :forget(parse_name(name))
     ["POSITION", name] => :query(:position(parse_name(name)))
     ["CONSUMERS"] => :query(:consumers(none))
     ["CONSUMERS", after] => :query(:consumers(parse_name(after)))

@@ -14,6 +14,7 @@ test "an argument that's out of range is invalid" {
   line = each(
     "JOIN ",
     "JOIN a:b",
+    "FORGET a:b",
     "READ start 0",
     "READ start 1 60001",
     "READ start 1 9223372036854775807",

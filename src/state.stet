@@ -87,13 +87,13 @@ pub State is saved_state.Stored {
     proved require kept_producers_advance
 
     commits_advance = after.consumers.all_changes(before.consumers, (_, old_row, new_row) => {
-      consumer = new_row else return false
+      consumer = new_row else return true  // It has been forgotten.
       if old_row is some(previous) and consumer.committed < previous.committed { return false }
       after.is_published(consumer.committed)
     })
 
     kept_commits_advance =
-      tx.keeps_rule("a consumer only moves forward, to a published message", commits_advance)
+      tx.keeps_rule("a commit only moves forward, to a published message", commits_advance)
     proved require kept_commits_advance
 
     // Only the tests that break a rule on purpose skip the proof, as package.stet makes sure.
@@ -369,3 +369,5 @@ pub fn State.commit(edit self, name: Name, position: Position) {
 
   @consumers.put(name, Consumer { committed: position })
 }
+
+pub fn State.forget(edit self, name: Name) { @consumers.remove(name) }

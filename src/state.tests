@@ -31,6 +31,15 @@ test "only a new consumer counts against the quota" {
   state.commit("audit", at(5))
 }
 
+test "a consumer that's forgotten leaves room for another" {
+  var state = State { consumers: store.Table(max_rows: 1) }
+  publish_one(edit state)
+  state.commit("audit", at(5))
+  state.forget("audit")
+  state.commit("billing", at(5))
+  expect state.commit("audit", at(5)) fails Rejection.quota
+}
+
 test "a frontier that was saved far past the last message stays there" {
   var state = State { frontier: top }
   state.log.put(at(5), Entry { payload: "x" })
@@ -86,9 +95,9 @@ test "a producer can't be forgotten, or have its count or watermark lowered" {
   expect not is_allowed(state => state.producers.remove("a"))
 }
 
-test "a consumer can't move back, leave the timeline or be forgotten" {
+test "a consumer can be forgotten, but can't move back or leave the timeline" {
   expect is_allowed(state => state.consumers.put("billing", Consumer { committed: at(2) }))
   expect not is_allowed(state => state.consumers.put("audit", Consumer { committed: at(2) }))
   expect not is_allowed(state => state.consumers.put("audit", Consumer { committed: at(6) }))
-  expect not is_allowed(state => state.consumers.remove("audit"))
+  expect is_allowed(state => state.consumers.remove("audit"))
 }

@@ -6,10 +6,11 @@ import server/listener
 import server/rules
 import server/store
 import ./commands
-import ./message { Position }
-import ./protocol { Command, Query }
+import ./message { Name, Position }
+import ./protocol { Command, Query, Request }
 import ./queries
 import ./rejection { Rejection }
+import ./retention
 import ./state { database }
 
 const max_batch_commands = 1_000
@@ -59,7 +60,8 @@ fn send_reply(edit connection: listener.Connection, reply: Str) {
 
 fn respond(edit connection: listener.Connection, line: [u8], edit has_peer_closed: Bool) -> Text {
   match protocol.parse(line) {
-    :command(command) => save(read_batch(edit connection, command))
+    :command(command) => save(read_batch(edit connection, command, as_command))
+    :forget(name) => forget(read_batch(edit connection, name, as_forgotten_name))
     :query(query) => answer(query)
     :waiting_read(after, count, timeout) => {
       wait_for_message(edit connection, after, timeout, edit has_peer_closed)
@@ -70,6 +72,13 @@ fn respond(edit connection: listener.Connection, line: [u8], edit has_peer_close
 
 fn save(batch: [Command]) -> Text {
   database.change(rules.no_caller(), (state, _) => commands.run_all(edit state, batch))
+}
+
+fn forget(names: [Name]) -> Text {
+  database.change(rules.no_caller(), (state, tx) => {
+    tx.allow_when_full()
+    retention.forget_all(edit state, names)
+  })
 }
 
 fn answer(query: Query) -> Text {
@@ -98,17 +107,28 @@ fn wait_for_message(
   }
 }
 
-// Adds the commands that have already arrived behind `first`, so that they share one write to the
-// disk. It never waits, and leaves any other kind of line unread.
-fn read_batch(edit connection: listener.Connection, first: Command) -> List<Command> {
-  var batch: List<Command> = [first], size = 0
+fn as_command(take request: Request) -> Command? {
+  if request is :command(command) { command } else { none }
+}
+
+fn as_forgotten_name(take request: Request) -> Name? {
+  if request is :forget(name) { name } else { none }
+}
+
+// Adds the requests of the same kind that have already arrived behind `first`, so that they share
+// one write to the disk. It never waits, and leaves any other kind of line unread.
+fn read_batch<T: Owned>(
+  edit connection: listener.Connection,
+  take first: T,
+  as_same_kind: fn(take Request) -> T?,
+) -> List<T> {
+  var batch: List<T> = [first], size = 0
   while batch.size < max_batch_commands and size < max_batch_bytes {
     end = connection.buffered().find('\n') else break
     if end > protocol.max_line_size { break }
     line = connection.buffered()[..end]
     request = protocol.parse(line.strip_suffix("\r") else line) catch _ { break }
-    :command(command) = request else break
-    batch.push(command)
+    batch.push(as_same_kind(request) else break)
     connection.skip(end + 1)
     size += end + 1
   }

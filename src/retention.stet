@@ -1,0 +1,11 @@
+// The requests that let data go, and their replies. They never share a change with a command, so
+// they can be saved when there's no room for one.
+import ./message { Name }
+import ./state { State }
+
+// Returns a line for each name.
+pub fn forget_all(edit state: State, names: [Name]) -> Text {
+  for name in names { state.forget(name) }
+
+  names.map(_ => "OK").join("\n")
+}
