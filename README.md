@@ -55,6 +55,8 @@ A request is a line of UTF-8, with one space between words. Replies come in orde
 | `POSITION consumer` | `OK position` or `OK start` | Says where it should read on from. |
 | `CONSUMERS [after]` | lines of `consumer position` | Lists those that have committed, by name. |
 | `FORGET consumer` | `OK` | Makes it as if the consumer had never committed. |
+| `TRIM time` | `OK horizon [consumer]` | Deletes the timeline's messages from before `time`, as far as the consumers allow. |
+| `HORIZON` | `OK horizon base` | Says how far the timeline has been trimmed. |
 
 A listing is `OK n` and then n lines. It ends at 1,000 lines or about 256 KB of payloads, so ask again until you get `OK 0`.
 

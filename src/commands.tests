@@ -152,7 +152,7 @@ test "ties go by the bytes of the producer's name and then by sequence, whoever 
 }
 
 // The proof of paging stops at how the store compares names, so this tries those that are alike.
-test "a consumer reads on from any message in a tie, whatever the producers' names" {
+test "a consumer reads on from any message in a tie, and holds it all, whatever the names" {
   letters = ["-", ".", "0", "Z", "_", "a", "z"]
   pairs = letters.flat_map(first => letters.map(second => "{first}{second}"))
   names = (letters.map(letter => "{letter}") + pairs + ["a".repeat(63), "a".repeat(64)]).sorted()
@@ -167,10 +167,15 @@ test "a consumer reads on from any message in a tie, whatever the producers' nam
 
   var position = "start"
   for next in names.flat_map(name => ["7:{name}:1", "7:{name}:2"]) {
+    if position != "start" { expect send(edit state, "TRIM 8") == "OK 7 audit" }
     expect send(edit state, "READ {position} 1") == "OK 1\n{next} x"
     position = next
+    expect send(edit state, "COMMIT audit {position}") == "OK"
   }
 
+  expect send(edit state, "READ {position} 1") == "OK 0"
+  expect send(edit state, "TRIM 8") == "OK 8"
+  expect send(edit state, "HORIZON") == "OK 8 {position}"
   expect send(edit state, "READ {position} 1") == "OK 0"
 }
 
@@ -283,4 +288,31 @@ test "consumers are listed by name, 1,000 at a time" {
   expect send(edit state, "CONSUMERS 1999") == "OK 1\n2000 10:a:1"
   expect send(edit state, "CONSUMERS 2000") == "OK 0"
   expect send(edit state, "CONSUMERS a:b") == "ERR invalid"
+}
+
+test "a trim keeps every message at the horizon's own time, and deletes every one just before it" {
+  name = each("-", "z".repeat(64))
+  time = each(1, top - 1)
+  var state = state_after([
+    "JOIN {name}",
+    "SEND {name} 1 {time} kept",
+    "SEND {name} 2 {time - 1} deleted",
+    "WATERMARK {name} 2 {top}",
+  ])
+  expect send(edit state, "TRIM {time}") == "OK {time}"
+  expect send(edit state, "HORIZON") == "OK {time} {time - 1}:{name}:2"
+  expect send(edit state, "READ {time - 1}:{name}:2 9") == "OK 1\n{time}:{name}:1 kept"
+
+  expect send(edit state, "TRIM {top}") == "OK {time + 1}"
+  expect send(edit state, "HORIZON") == "OK {time + 1} {time}:{name}:1"
+  expect send(edit state, "READ {time}:{name}:1 9") == "OK 0"
+}
+
+test "of several consumers at the earliest position, a trim names the first by name" {
+  var state = state_after(["JOIN a", "SEND a 1 7 x", "SEND a 2 7 y", "SEND a 3 8 z"])
+  _ = send(edit state, "WATERMARK a 3 9")
+  for line in ["COMMIT d 7:a:1", "COMMIT a 7:a:2", "COMMIT c 7:a:1"] { _ = send(edit state, line) }
+
+  expect send(edit state, "TRIM 9") == "OK 7 c"
+  expect send(edit state, "HORIZON") == "OK 7 start"
 }

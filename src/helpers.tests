@@ -11,6 +11,7 @@ pub const top = 9_223_372_036_854_775_807
 fn respond(edit state: State, line: Str) -> Text {
   match protocol.parse(line) {
     :command(command) => commands.run_all(edit state, [command])
+    :trim(time) => retention.trim(edit state, time)
     :forget(name) => retention.forget_all(edit state, [name])
     :query(query) => queries.run(state, query)
     :waiting_read(_, _, _) => panic("only a running server can wait")

@@ -12,7 +12,7 @@ import ./state { database }
 import ./talk
 
 // These are all the writers, so the claims in commands.stet and retention.stet cover every write.
-claim never uses saved_state.Database.change except [talk.save, talk.forget]
+claim never uses saved_state.Database.change except [talk.save, talk.trim, talk.forget]
 claim never uses saved_state.Database.write  // which is how an HTTP route would edit the store
 
 data Options is cli.Cli {

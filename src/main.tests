@@ -266,6 +266,116 @@ test "pipelined FORGETs share a write to a slow disk" {
   })
 }
 
+fn upload_for_trimming() {
+  upload = [
+    "JOIN a\nJOIN b",
+    "SEND a 1 10 p\nSEND a 2 20 q\nSEND b 1 20 r\nSEND a 3 30 s\nSEND b 2 60 t",
+    "WATERMARK a 3 50\nWATERMARK b 2 50",
+    "COMMIT audit 20:a:2\nCOMMIT billing 30:a:3",
+  ]
+  expect send("setup", upload.join("\n")).count("OK") == 11
+}
+
+fn trim_up_to_a_tie() {
+  check_exchanges("operator", [
+    ("HORIZON", "OK 0 start"),
+    ("TRIM 10", "OK 10"),
+    ("HORIZON", "OK 10 start"),
+    ("READ start 1", "OK 1\n10:a:1 p"),
+    ("TRIM 20", "OK 20"),
+    ("TRIM 25", "OK 20 audit"),
+    ("HORIZON", "OK 20 10:a:1"),
+    ("READ start 10", "ERR trimmed"),
+    ("READ 10:a:1 10", "OK 3\n20:a:2 q\n20:b:1 r\n30:a:3 s"),
+  ])
+}
+
+fn trim_past_the_tie() {
+  check_exchanges("operator", [
+    ("COMMIT audit 20:b:1", "OK"),
+    ("TRIM 25", "OK 25"),
+    ("TRIM 0", "OK 25"),
+    ("HORIZON", "OK 25 20:b:1"),
+    ("POSITION audit", "OK 20:b:1"),
+    ("READ 20:b:1 10", "OK 1\n30:a:3 s"),
+    ("READ 20:a:2 10 60000", "ERR trimmed"),
+    ("COMMIT new 10:a:1", "ERR trimmed"),
+    ("READ 25:a:9 10", "ERR unpublished"),
+    ("COMMIT billing 20:b:1", "ERR backward"),
+    ("COMMIT new 20:b:1", "OK"),
+  ])
+}
+
+fn forget_the_slow_consumers() {
+  check_exchanges("operator", [
+    ("CONSUMERS", "OK 3\naudit 20:b:1\nbilling 30:a:3\nnew 20:b:1"),
+    ("CONSUMERS billing", "OK 1\nnew 20:b:1"),
+    ("TRIM 100", "OK 30 audit"),
+    ("FORGET audit", "OK"),
+    ("TRIM 100", "OK 30 new"),
+    ("FORGET new", "OK"),
+    ("FORGET new", "OK"),
+    ("TRIM 100", "OK 50"),
+    ("POSITION audit", "OK start"),
+  ])
+}
+
+fn retry_after_a_trim() {
+  check_exchanges("after", [
+    ("HORIZON", "OK 50 30:a:3"),
+    ("JOIN a", "OK active 3 50"),
+    ("SEND a 3 30 s", "ERR trimmed"),
+    ("SEND a 3 70 s", "ERR conflict"),
+    ("SEND b 2 60 t", "OK timeline"),
+    ("IDLE a", "OK idle 3 50"),
+    ("SEND a 4 15 u", "OK late"),
+    ("TRIM 100", "OK 50"),
+    ("SEND a 4 15 u", "OK late"),
+    ("SEND a 4 15 v", "ERR conflict"),
+    ("LATE 0 10", "OK 1\n1 15:a:4 u"),
+  ])
+}
+
+fn trim_the_last_message() {
+  expect send("billing", "READ 30:a:3 10 60000") == ""
+  expect send("after", "WATERMARK b 2 {top}") == "OK active 2 {top}"
+  expect receive("billing") == "OK 1\n60:b:2 t\n"
+  check_exchanges("after", [
+    ("TRIM {top}", "OK 60 billing"),
+    ("FORGET billing", "OK"),
+    ("TRIM {top}", "OK 61"),
+    ("HORIZON", "OK 61 60:b:2"),
+    ("READ 60:b:2 10", "OK 0"),
+    ("BLOCKER", "OK 61 b {top}"),
+  ])
+}
+
+test "a timeline is trimmed as far as its consumers allow, until nothing is left" {
+  with_server(() => {
+    upload_for_trimming()
+    trim_up_to_a_tie()
+    trim_past_the_tie()
+    forget_the_slow_consumers()
+    kill()
+    start([])
+    retry_after_a_trim()
+    trim_the_last_message()
+  })
+}
+
+test "a fresh server has nothing to trim" {
+  with_server(() => {
+    check_exchanges("operator", [
+      ("TRIM 100", "OK 0"),
+      ("CONSUMERS", "OK 0"),
+      ("TRIM -1", "ERR invalid"),
+      ("TRIM 9223372036854775808", "ERR invalid"),
+      ("FORGET a:b", "ERR invalid"),
+      ("TRIM", "ERR syntax"),
+    ])
+  })
+}
+
 // ## The model
 
 type Restart = kill | power_loss | shutdown

@@ -36,6 +36,11 @@ pub proof fn positions_go_by_time_then_name_then_sequence(a: Position, b: Positi
   claim if a.time == b.time and a.producer == b.producer { (a < b) == (a.sequence < b.sequence) }
 }
 
+// The earliest position that a message could have at that time.
+pub fn Position.first_at(time: MessageTime) -> Position {
+  Position { time, producer: "-", sequence: 1 }
+}
+
 pub fn Position.text(self) -> Text { "{@time}:{@producer}:{@sequence}" }
 
 pub data Message { position: Position, payload: Payload }

@@ -4,8 +4,13 @@ part of state
 // A read ends early once its payloads add up to this many bytes.
 const full_page_size = 256 << 10
 
+// Whether the timeline has a message at `position`, which hasn't been deleted.
 spec fn State.has_published(self, position: Position) -> Bool {
-  position.time < @frontier and @log.row(position) is not none
+  @horizon <= position.time < @frontier and @log.row(position) is not none
+}
+
+spec fn State.has_place(self, position: Position) -> Bool {
+  @has_published(position) or @base == some(position)
 }
 
 // Whether `position` comes later than `after`, as the store compares its saved keys.
@@ -71,10 +76,13 @@ pub fn State.read_timeline(self, after: Position?, count: Int) -> List<Message> 
 
   claim if succeeds { result.size <= max(count, 0) }
 
-  // A consumer can read on from any published message, and from nowhere else.
-  claim fails == (after is some(last) and not @has_published(last))
+  // A consumer can read on from any published message or the base, and from nowhere else.
+  claim succeeds == (after == @base or (after is some(last) and @has_published(last)))
 
-  if after is some(position) and not @is_published(position) { fail Rejection.unpublished }
+  match after {
+    some(position) => @check_place(position)
+    none => if @base is not none { fail Rejection.trimmed }
+  }
 
   var page = List<Message>(), size = 0
   for row in @log.all().after(after).limit(count) {

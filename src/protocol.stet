@@ -10,6 +10,7 @@ const max_wait = 60s
 
 pub type Request =
   | command(Command)
+  | trim(Time)
   | forget(consumer: Name)
   | query(Query)
   | waiting_read(after: Position?, count: Count, timeout: Duration)
@@ -23,6 +24,7 @@ pub type Command =
 
 pub type Query =
   | blocker
+  | horizon
   | producers(after: Name?)
   | timeline(after: Position?, count: Count)
   | late(after: Int, count: Count)
@@ -44,6 +46,8 @@ pub fn parse(line: [u8]) -> Request {
     ["IDLE", name] => :command(:set_status(parse_name(name), :idle))
     ["RESUME", name] => :command(:set_status(parse_name(name), :active))
     ["COMMIT", name, position] => :command(:commit(parse_name(name), parse_position(position)))
+    ["TRIM", time] => :trim(parse_time(time))
+    ["HORIZON"] => :query(:horizon)
     ["FORGET", name] => :forget(parse_name(name))
     ["POSITION", name] => :query(:position(parse_name(name)))
     ["CONSUMERS"] => :query(:consumers(none))

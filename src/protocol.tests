@@ -4,7 +4,7 @@ test "a payload is kept exactly as it was sent" {
 }
 
 test "a line with the wrong shape is a syntax error" {
-  line = each("", "HELLO", "join web", "JOIN", "JOIN a b", "SEND web 1 10")
+  line = each("", "HELLO", "join web", "JOIN", "JOIN a b", "TRIM", "SEND web 1 10")
   expect parse(line) fails Rejection.syntax
 }
 
@@ -15,6 +15,8 @@ test "an argument that's out of range is invalid" {
     "JOIN ",
     "JOIN a:b",
     "FORGET a:b",
+    "TRIM -1",
+    "TRIM 9223372036854775808",
     "READ start 0",
     "READ start 1 60001",
     "READ start 1 9223372036854775807",

@@ -1,4 +1,5 @@
 // The requests that only read, and their replies.
+import ./message { Position }
 import ./protocol { Query }
 import ./state { State }
 
@@ -6,10 +7,8 @@ const max_page_lines = 1_000
 
 pub fn run(state: State, query: Query) -> Text {
   match query {
-    :position(name) => {
-      position = state.committed(name) else return "OK start"
-      "OK {position.text()}"
-    }
+    :position(name) => "OK {text_or_start(state.committed(name))}"
+    :horizon => "OK {state.horizon} {text_or_start(state.base)}"
     :consumers(after) => {
       page = state.consumers.all().after(after).limit(max_page_lines)
       listing(page.map(row => "{row.key()} {row.value().committed.text()}"))
@@ -32,6 +31,8 @@ pub fn run(state: State, query: Query) -> Text {
     }
   }
 }
+
+fn text_or_start(position: Position?) -> Text { position?.text() else "start" }
 
 fn listing(lines: [Text]) -> Text {
   var reply = "OK {lines.size}"

@@ -8,6 +8,7 @@ pub type Rejection =
   | conflict     // The producer has already used that sequence number for a different message.
   | promise      // The message is earlier than its producer's own watermark.
   | unpublished  // The timeline has no message at that position.
+  | trimmed      // That part of the timeline is earlier than the horizon, and has been deleted.
   | backward     // The consumer has already committed a later position.
 
 pub fn Rejection.reply(self) -> Text { "ERR {@name}" }

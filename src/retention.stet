@@ -1,7 +1,12 @@
 // The requests that let data go, and their replies. They never share a change with a command, so
 // they can be saved when there's no room for one.
-import ./message { Name }
+import ./message { Name, Time }
 import ./state { State }
+
+pub fn trim(edit state: State, time: Time) -> Text {
+  consumer = state.trim(time) else return "OK {state.horizon}"
+  "OK {state.horizon} {consumer}"
+}
 
 // Returns a line for each name.
 pub fn forget_all(edit state: State, names: [Name]) -> Text {

@@ -1,9 +1,9 @@
 // The stored data, and the rules that every change to it has to follow.
-part ledger, pages
+part ledger, pages, trimming
 
 import server/saved_state
 import server/store
-import ./message { Message, Name, Payload, Position, Time }
+import ./message { Message, MessageTime, Name, Payload, Position, Time }
 import ./producer { Destination, Producer, Status }
 import ./rejection { Rejection }
 
@@ -41,6 +41,11 @@ pub type State {
   pub readonly frontier: Time = 0,
   log: store.Table<Position, Entry, store.OnDisk> = store.Table(),
   late: store.Table<Position, LateEntry, store.OnDisk, LateIndexes> = store.Table(),
+
+  // The timeline's messages that are earlier than the horizon are deleted, and the base is the last
+  // of them.
+  pub readonly horizon: Time = 0,
+  pub readonly base: Position? = none,
 }
 
 pub State is store.Tables
@@ -55,6 +60,12 @@ pub State is saved_state.Stored {
     kept_frontier_advances =
       tx.keeps_rule("the frontier never goes back", after.frontier >= before.frontier)
     proved require kept_frontier_advances
+
+    horizon_advances =
+      after.horizon == before.horizon or before.horizon < after.horizon <= after.frontier
+    kept_horizon_advances =
+      tx.keeps_rule("the horizon never goes back, or past the frontier", horizon_advances)
+    proved require kept_horizon_advances
 
     timeline_is_fixed = after.log.all_changes(
       before.log,
@@ -89,11 +100,13 @@ pub State is saved_state.Stored {
     commits_advance = after.consumers.all_changes(before.consumers, (_, old_row, new_row) => {
       consumer = new_row else return true  // It has been forgotten.
       if old_row is some(previous) and consumer.committed < previous.committed { return false }
-      after.is_published(consumer.committed)
+      after.is_place(consumer.committed)
     })
 
-    kept_commits_advance =
-      tx.keeps_rule("a commit only moves forward, to a published message", commits_advance)
+    kept_commits_advance = tx.keeps_rule(
+      "a commit only moves forward, to a published message or the base",
+      commits_advance,
+    )
     proved require kept_commits_advance
 
     // Only the tests that break a rule on purpose skip the proof, as package.stet makes sure.
@@ -127,14 +140,15 @@ pub spec fn State.follows(self, before: State) -> Bool {
   commits_advanced = every name: Name {
     identical(@consumers.row(name), before.consumers.row(name))
       or (@consumers.row(name) is some(consumer)
-        and consumer.committed.time < @frontier
-        and @log.row(consumer.committed) is not none
+        and @has_place(consumer.committed)
         and if before.consumers.row(name) is some(previous) {
           previous.committed <= consumer.committed
         })
   }
 
   @frontier >= before.frontier
+    and @horizon == before.horizon
+    and @base == before.base
     and log_only_grew
     and late_only_grew
     and producers_advanced
@@ -279,7 +293,8 @@ spec fn State.has_used_sequence(self, position: Position) -> Bool {
 
 pub spec fn State.has_put_in(self, destination: Destination, message: Message) -> Bool {
   match destination {
-    :timeline => @log.row(message.position)?.payload == message.payload
+    :timeline =>
+      message.position.time >= @horizon and @log.row(message.position)?.payload == message.payload
     :late => @late.row(message.position)?.payload == message.payload
   }
 }
@@ -316,7 +331,7 @@ pub fn State.receive(edit self, message: Message) -> Destination {
 
   Message { position, payload } = message
   sender = @producer(position.producer)
-  if position.sequence <= sender.received { return @find(message) else fail Rejection.conflict }
+  if position.sequence <= sender.received { return @confirm_again(message) }
   if position.sequence > sender.received + 1 { fail Rejection.gap }
 
   destination = sender.destination(position.time, @frontier) else fail Rejection.promise
@@ -332,23 +347,37 @@ pub fn State.receive(edit self, message: Message) -> Destination {
   destination
 }
 
-// Returns where exactly this message was stored, if it was.
-fn State.find(self, message: Message) -> Destination? {
-  if @log.get(message.position)?.payload == message.payload { return :timeline }
-  if @late.get(message.position)?.payload == message.payload { :late } else { none }
+// Returns where exactly this message was stored. Its sequence number has been used.
+fn State.confirm_again(self, message: Message) -> Destination {
+  Message { position, payload } = message
+  is_trimmed = position.time < @horizon
+  if not is_trimmed and @log.get(position)?.payload == payload { return :timeline }
+  match @late.get(position) {
+    some(entry) if entry.payload == payload => :late
+    none if is_trimmed => fail Rejection.trimmed
+    else => fail Rejection.conflict
+  }
 }
 
-fn State.is_published(self, position: Position) -> Bool {
-  position.time < @frontier and @log.has(position)
+// A consumer's place is a published message that hasn't been deleted, or the base.
+fn State.is_place(self, position: Position) -> Bool {
+  @base == some(position) or (@horizon <= position.time < @frontier and @log.has(position))
+}
+
+fn State.check_place(self, position: Position) {
+  if @is_place(position) { return }
+  if position.time < @horizon { fail Rejection.trimmed }
+  fail Rejection.unpublished
 }
 
 // ## Consumers
 
 pub spec fn State.position_of(self, name: Name) -> Position? { @consumers.row(name)?.committed }
 
-// A commit is of a published message. It doesn't go back, and a new consumer's needs room.
+// A commit is of a published message or the base. It doesn't go back, and a new consumer's needs
+// room.
 pub spec fn State.may_commit(self, name: Name, position: Position) -> Bool {
-  @has_published(position) and match @position_of(name) {
+  @has_place(position) and match @position_of(name) {
     some(previous) => previous <= position
     none => @consumers.count_in(:all) < @consumers.max_rows
   }
@@ -361,7 +390,7 @@ pub fn State.committed(self, name: Name) -> Position? {
 }
 
 pub fn State.commit(edit self, name: Name, position: Position) {
-  if not @is_published(position) { fail Rejection.unpublished }
+  @check_place(position)
   match @committed(name) {
     some(previous) => if position < previous { fail Rejection.backward }
     none => if @consumers.size() >= @consumers.max_rows { fail Rejection.quota }

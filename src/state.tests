@@ -62,6 +62,7 @@ fn is_allowed(make_edit: fn(edit State)) -> Bool {
   before.late.put(at(3), LateEntry { number: 1, payload: "y" })
   publish_one(edit before)
   before.commit("audit", at(5))
+  _ = before.trim(1)
 
   var after = copy before, tx = saved_state.fake_tx("", Moment.epoch())
   make_edit(edit after)
@@ -72,6 +73,12 @@ fn is_allowed(make_edit: fn(edit State)) -> Bool {
 test "the frontier can't go back" {
   expect is_allowed(state => { state.frontier = 11 })
   expect not is_allowed(state => { state.frontier = 9 })
+}
+
+test "the horizon can't go back, or pass the frontier" {
+  expect is_allowed(state => { state.horizon = 2 })
+  expect not is_allowed(state => { state.horizon = 0 })
+  expect not is_allowed(state => { state.horizon = 11 })
 }
 
 test "what's published can't be added to, edited or removed" {

@@ -6,7 +6,7 @@ import server/listener
 import server/rules
 import server/store
 import ./commands
-import ./message { Name, Position }
+import ./message { Name, Position, Time }
 import ./protocol { Command, Query, Request }
 import ./queries
 import ./rejection { Rejection }
@@ -61,6 +61,7 @@ fn send_reply(edit connection: listener.Connection, reply: Str) {
 fn respond(edit connection: listener.Connection, line: [u8], edit has_peer_closed: Bool) -> Text {
   match protocol.parse(line) {
     :command(command) => save(read_batch(edit connection, command, as_command))
+    :trim(time) => trim(time)
     :forget(name) => forget(read_batch(edit connection, name, as_forgotten_name))
     :query(query) => answer(query)
     :waiting_read(after, count, timeout) => {
@@ -72,6 +73,13 @@ fn respond(edit connection: listener.Connection, line: [u8], edit has_peer_close
 
 fn save(batch: [Command]) -> Text {
   database.change(rules.no_caller(), (state, _) => commands.run_all(edit state, batch))
+}
+
+fn trim(time: Time) -> Text {
+  database.change(rules.no_caller(), (state, tx) => {
+    tx.allow_when_full()
+    retention.trim(edit state, time)
+  })
 }
 
 fn forget(names: [Name]) -> Text {
