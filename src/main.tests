@@ -5,7 +5,7 @@ import server/scenarios {
   checkpoint, close, kill, power_loss, send_sigterm, set_disk_fault, start, wait, write_bytes,
 }
 import ./helpers { top }
-import ./model { Story }
+import ./model { Story, TimeChoice }
 
 with scenarios
 
@@ -380,12 +380,9 @@ test "a fresh server has nothing to trim" {
 
 type Restart = kill | power_loss | shutdown
 
-// Unlike those in model.tests, this goes through the connection's batches, the store's rules and
-// the tables on disk.
-test "the running server agrees with the model, across restarts" (
-  story: Story,
-  restarts: [Restart?; 3],
-) {
+// Unlike the tests in model.tests, this goes through the connection's batches, the store's rules
+// and the tables on disk.
+fn check_story(story: Story, restarts: [Restart?; 3]) {
   with_server(() => {
     var connection = "first"
     for i, batch in story.exchanges() {
@@ -404,6 +401,22 @@ test "the running server agrees with the model, across restarts" (
       connection = "after batch {i}"
     }
   })
+}
+
+test "the running server agrees with the model, across restarts" (
+  story: Story,
+  restarts: [Restart?; 3],
+) {
+  check_story(story, restarts)
+}
+
+test "the running server agrees with the model when there's a timeline to trim" (
+  story: Story,
+  times: [TimeChoice; 6],
+  committed: u8,
+  restarts: [Restart?; 3],
+) {
+  check_story(story.with_a_consumer(times, committed), restarts)
 }
 
 // ## Races
@@ -463,6 +476,41 @@ test "when two connections use one sequence number at once, only one message is 
     expect send("web", "JOIN web") == "OK active 0 0"
     replies = simulate(only: [], () => tasks.map_index(2, i => send("web-{i}", "SEND web 1 {i} x")))
     expect replies.sorted() == ["ERR conflict", "OK timeline"]
+  })
+}
+
+test "a first commit that races a trim either holds it back or is refused" {
+  with_server(() => {
+    publish_two()
+    replies = simulate(
+      only: [],
+      () => tasks.all(
+        () => send("audit", "COMMIT audit 10:a:1"),
+        () => send("operator", "TRIM 30"),
+      ),
+    )
+
+    rest = send("audit", "READ 10:a:1 9")
+    if replies.0 == "OK" {
+      expect replies.1 == "OK 20 audit" and rest == "OK 1\n20:a:2 second payload"
+    } else {
+      expect replies == ("ERR trimmed", "OK 30") and rest == "ERR trimmed"
+    }
+  })
+}
+
+test "a waiting read that races a trim gets the next message or is refused, and skips nothing" {
+  with_server(() => {
+    expect send("web", "JOIN a\nSEND a 1 10 x\nSEND a 2 20 y").ends_with("OK timeline")
+    (seen, replies) = simulate(
+      only: [],
+      () => tasks.all(
+        () => send("audit", "READ start 1 5000"),
+        () => send("web", "WATERMARK a 2 30\nTRIM 20"),
+      ),
+    )
+    expect replies == "OK active 2 30\nOK 20"
+    expect seen == "OK 1\n10:a:1 x" or seen == "ERR trimmed"
   })
 }
 

@@ -1,6 +1,6 @@
 // Compares the server's replies with a slow model, written from SPEC.md, NOTES.md and README.md.
 // Unlike the server, the model moves each message from a buffer to the end of a list when it's
-// published.
+// published, and it never throws one away.
 import ./helpers { send_batch, top }
 import ./message { MessageTime, Payload }
 import ./state { State }
@@ -9,10 +9,10 @@ type Who = a | b | c
 type Count = Int where 1 <= it <= 4
 
 // A step picks one of its story's 13 times, so they often tie, however large they are.
-type TimeChoice = Int where 0 <= it <= 12
+pub type TimeChoice = Int where 0 <= it <= 12
 
-// Picks a position: a published message's, any stored message's, or a made-up one.
-type Place = published(u8) | stored(u8) | made_up(Who, TimeChoice)
+// Picks a position: a published message's, the base, any stored message's, or a made-up one.
+type Place = published(u8) | base | stored(u8) | made_up(Who, TimeChoice)
 
 type Step =
   | send(Who, TimeChoice, Payload)
@@ -28,6 +28,7 @@ type Step =
   | resume(Who)
   | commit(Who, Place)
   | forget(Who)
+  | trim(TimeChoice?)  // With none, it's as far as it can go.
   | read(Place?, Count)
   | read_late(after: Count, Count)
 
@@ -55,7 +56,8 @@ type Model {
   sources: Map<Text, Source> = Map(),
   passed: Int = 0,
   buffer: List<Event> = [],
-  published: List<Event> = [],
+  published: List<Event> = [],  // This includes those that are deleted.
+  horizon: Int = 0,
   late: List<Event> = [],
   commits: Map<Text, Int> = Map(),  // Each consumer's index in `published`.
 }
@@ -74,6 +76,8 @@ fn Model.send(edit self, event: Event) -> Text {
     if event.time < @passed { @late.push(event) } else { @buffer.push(event) }
   }
 
+  is_at_a_late_position = @late.any(other => other.position() == event.position())
+  if event.time < @horizon and not is_at_a_late_position { return "ERR trimmed" }
   if not @stored().has(event) { return "ERR conflict" }
   if @late.has(event) { "OK late" } else { "OK timeline" }
 }
@@ -118,7 +122,28 @@ fn Model.index_of(self, position: Str) -> Int? {
   @published.find_where(event => event.position() == position)
 }
 
+fn Model.base(self) -> Text {
+  @published.last_where(event => event.time < @horizon)?.position() else "start"
+}
+
+// `position` may be "start".
+fn Model.is_trimmed(self, position: Str) -> Bool {
+  if position == @base() { return false }
+  time = position.cut(':').0.to_int() else return true
+  time < @horizon
+}
+
+fn Model.trim(edit self, time: Int) -> Text {
+  unread = @commits.filter_map((_, index) => @published.get(index + 1)?.time)
+  lowest = (unread + [time, @passed]).sorted()[0]
+  @horizon = max(@horizon, lowest)
+  if @horizon >= time or @horizon >= @passed { return "OK {@horizon}" }
+  (_, name) = @commits.map((name, index) => (index, copy name)).sorted()[0]
+  "OK {@horizon} {name}"
+}
+
 fn Model.commit(edit self, name: Str, position: Str) -> Text {
+  if @is_trimmed(position) { return "ERR trimmed" }
   index = @index_of(position) else return "ERR unpublished"
   if @commits.get(name) is some(previous) and index < previous { return "ERR backward" }
   @commits[name] = index
@@ -129,6 +154,7 @@ fn listing(lines: [Text]) -> Text { "OK {lines.size}{lines.map(line => "\n{line}
 
 fn Model.read(self, after: Str, count: Int) -> Exchange {
   request = "READ {after} {count}"
+  if @is_trimmed(after) { return Exchange { request, reply: "ERR trimmed" } }
   last = if after == "start" { some(-1) } else { @index_of(after) }
   first = (last else return Exchange { request, reply: "ERR unpublished" }) + 1
   lines = @published[first..].first_items(count).map(event => event.line())
@@ -155,7 +181,9 @@ fn Model.inspection(self) -> List<Exchange> {
     Exchange { request: "CONSUMERS", reply: listing(consumers) },
     Exchange { request: "BLOCKER", reply: "OK {@passed}{blocker}" },
     Exchange { request: "PRODUCERS", reply: listing(producers) },
+    Exchange { request: "HORIZON", reply: "OK {@horizon} {@base()}" },
     @read("start", 999),
+    @read(@base(), 999),
     @read_late(0, 999),
   ]
 }
@@ -175,6 +203,7 @@ fn Model.next_event(self, who: Who, time: TimeChoice) -> Event {
 fn Model.position_at(self, place: Place) -> Text? {
   event = try match place {
     :published(choice) => pick(@published, choice)
+    :base => @published.last_where(event => event.time < @horizon)
     :stored(choice) => pick(@stored(), choice)
     :made_up(who, time) => some(Event { time: @times[time], name: who.name, number: 1 })
   }
@@ -217,6 +246,10 @@ fn Model.take_step(edit self, step: Step) -> Exchange? {
     :forget(who) => {
       @commits.swap_remove(who.name)
       Exchange { request: "FORGET {who.name}", reply: "OK" }
+    }
+    :trim(choice) => {
+      time = choice.map(index => @times[index]) else top
+      Exchange { request: "TRIM {time}", reply: @trim(time) }
     }
     :read(none, count) => @read("start", count)
     :read(some(place), count) => @read(try @position_at(place), count)
@@ -269,4 +302,20 @@ test "the server agrees with the model once the only active producer has signed 
 ) {
   opening: List<Step> = [:idle(:a), :sign_off(:b)]
   check(Story { ..story, has_sign_offs: true, batches: [opening] + story.batches })
+}
+
+// Few stories get as far as a commit by themselves, so these begin with a timeline and a consumer.
+pub fn Story.with_a_consumer(self, times: [TimeChoice; 6], committed: u8) -> Story {
+  sends = List.filled_by(6, i => Step.send(if i % 2 == 0 { :a } else { :b }, times[i], "x"))
+  rest: List<Step> = [:watermark(:a, 9), :watermark(:b, 9), :commit(:c, :published(committed))]
+  ending: List<Step> = [:trim(none), :forget(:c), :trim(none), :retry(committed)]
+  Story { ..self, batches: [sends + rest] + @batches + ending.map(step => [step]) }
+}
+
+test "the server agrees with the model when there's a timeline to trim" (
+  story: Story,
+  times: [TimeChoice; 6],
+  committed: u8,
+) {
+  check(story.with_a_consumer(times, committed))
 }
