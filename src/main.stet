@@ -9,10 +9,17 @@ import server/listener
 import server/saved_state
 import server/saved_state_disk
 import ./state { database }
+import ./sweeper
 import ./talk
 
 // These are all the writers, so the claims in commands.stet and retention.stet cover every write.
-claim never uses saved_state.Database.change except [talk.save, talk.trim, talk.forget]
+claim never uses saved_state.Database.change except [
+  talk.save,
+  talk.trim,
+  talk.forget,
+  sweeper.sweep,
+]
+
 claim never uses saved_state.Database.write  // which is how an HTTP route would edit the store
 
 data Options is cli.Cli {
@@ -28,6 +35,7 @@ fn serve(address: net.Address) {
     port => Console.line("listening on {address.line_with_port(port)}"),
     connection => talk.handle_connection(edit connection),
     talk.send_goodbye,
+    background: sweeper.run,
   )
   if not has_listened { tasks.quit(1) }
 }

@@ -1,8 +1,11 @@
 // These tests run the real main on a simulated network, disk and clock.
+import codec
+import random
 import tasks
 import server/fakes
 import server/scenarios {
-  checkpoint, close, kill, power_loss, send_sigterm, set_disk_fault, start, wait, write_bytes,
+  checkpoint, close, count_files_containing, kill, main_host, power_loss, send_sigterm,
+  set_disk_fault, start, wait, write_bytes,
 }
 import ./helpers { top }
 import ./model { Story, TimeChoice }
@@ -376,6 +379,20 @@ test "a fresh server has nothing to trim" {
   })
 }
 
+test "a deleted payload leaves the files within seconds, though the server is killed at once" {
+  with_server(() => {
+    publish_two()
+    expect send("operator", "TRIM 20") == "OK 20"
+    expect count_files_containing("first payload") > 0
+    kill()
+    start([])
+    wait(5s)
+    expect count_files_containing("first payload") == 0
+    expect count_files_containing("second payload") > 0
+    expect send("audit", "READ 10:a:1 9") == "OK 1\n20:a:2 second payload"
+  })
+}
+
 // ## The model
 
 type Restart = kill | power_loss | shutdown
@@ -558,5 +575,63 @@ test "whatever fails, what was confirmed or read is kept, and a retry stores not
     expect send("replay", "LATE 0 9") == late
     expect send("replay", "POSITION audit") == "OK 10:web:2"
     expect send("replay", "BLOCKER") == "OK 30 web 30"
+  })
+}
+
+// Sends messages that don't compress, from number `first` on, until one isn't confirmed. Returns
+// that one's number, which is also its time.
+fn fill_disk(first: Int) -> Int {
+  var rng = random.new(first), number = first
+  loop {
+    payload = codec.hex(List.filled_by(30_000, _ => u8(rng.below(256))))
+    reply = send(
+      "filler {first}",
+      "SEND a {number} {number} {payload}\nWATERMARK a {number} {number + 1}",
+    )
+    if not reply.starts_with("OK timeline\nOK") {
+      expect reply == "ERR unavailable"
+      return number
+    }
+
+    number += 1
+  }
+}
+
+// Unlike `set_disk_fault(:full)`, which fails every write, this disk reuses the space that's freed.
+test "TRIM and FORGET work on a disk that's too full for SEND, and the server recovers" {
+  with_server(() => {
+    expect send("setup", "JOIN a\nSEND a 1 1 x\nWATERMARK a 1 2\nCOMMIT audit 1:a:1")
+      .ends_with("\nOK")
+    main_host().edit_disk(disk => { disk.free_bytes = 20 << 20 })
+    next = fill_disk(2)
+    expect send("operator", "TRIM {top}") == "OK 2 audit"
+    expect send("operator", "FORGET audit") == "OK"
+    expect send("operator", "TRIM {next / 3}") == "OK {next / 3}"
+
+    wait(1m)
+    expect fill_disk(next) > next + 10
+  })
+}
+
+test "whatever fails, a trim happens whole or not at all, and is kept once it's confirmed" {
+  with_server(() => {
+    publish_two()
+    expect send("audit", "COMMIT audit 10:a:1") == "OK"
+    replies = simulate(() => {
+      seen = send("operator", "FORGET audit\nTRIM 30")
+      wait(2s)  // The rows are swept in this time.
+      seen
+    })
+
+    found = send("check", "HORIZON\nREAD start 9")
+    if replies == "OK\nOK 30"
+        or found != "OK 0 start\nOK 2\n10:a:1 first payload\n20:a:2 second payload" {
+      expect found == "OK 30 20:a:2\nERR trimmed"
+    }
+
+    expect send("retry", "FORGET audit\nTRIM 30") == "OK\nOK 30"
+    power_loss()
+    start([])
+    expect send("replay", "SEND a 2 20 second payload\nREAD 20:a:2 9") == "ERR trimmed\nOK 0"
   })
 }

@@ -7,6 +7,7 @@ import ./state { State }
 
 type Who = a | b | c
 type Count = Int where 1 <= it <= 4
+type SweepSize = Int where 0 <= it <= 3
 
 // A step picks one of its story's 13 times, so they often tie, however large they are.
 pub type TimeChoice = Int where 0 <= it <= 12
@@ -277,11 +278,13 @@ pub fn Story.exchanges(self) -> List<List<Exchange>> {
   batches
 }
 
-fn check(story: Story) {
+// The model knows nothing of sweeps, so no reply may depend on them.
+fn check(story: Story, rows_per_sweep: SweepSize) {
   var state = State.new()
   for batch in story.exchanges() {
     replies = send_batch(edit state, batch.map(exchange => exchange.request))
     expect replies == batch.map(exchange => exchange.reply).join("\n")
+    state.sweep(rows_per_sweep)
   }
 }
 
@@ -289,19 +292,24 @@ test "the server agrees with the model after every step" (
   times: [MessageTime; 6],
   has_sign_offs: Bool,
   steps: List<Step>,
+  rows_per_sweep: SweepSize,
 ) {
-  check(Story { times, has_sign_offs, batches: steps.map(step => [step]) })
+  check(Story { times, has_sign_offs, batches: steps.map(step => [step]) }, rows_per_sweep)
 }
 
-test "the server agrees with the model when commands come in batches" (story: Story) {
-  check(story)
+test "the server agrees with the model when commands come in batches" (
+  story: Story,
+  rows_per_sweep: SweepSize,
+) {
+  check(story, rows_per_sweep)
 }
 
 test "the server agrees with the model once the only active producer has signed off" (
   story: Story,
+  rows_per_sweep: SweepSize,
 ) {
   opening: List<Step> = [:idle(:a), :sign_off(:b)]
-  check(Story { ..story, has_sign_offs: true, batches: [opening] + story.batches })
+  check(Story { ..story, has_sign_offs: true, batches: [opening] + story.batches }, rows_per_sweep)
 }
 
 // Few stories get as far as a commit by themselves, so these begin with a timeline and a consumer.
@@ -316,6 +324,7 @@ test "the server agrees with the model when there's a timeline to trim" (
   story: Story,
   times: [TimeChoice; 6],
   committed: u8,
+  rows_per_sweep: SweepSize,
 ) {
-  check(story.with_a_consumer(times, committed))
+  check(story.with_a_consumer(times, committed), rows_per_sweep)
 }

@@ -46,6 +46,8 @@ pub type State {
   // of them.
   pub readonly horizon: Time = 0,
   pub readonly base: Position? = none,
+  // Whether the log still has rows from before the horizon.
+  pub readonly needs_sweep: Bool = false,
 }
 
 pub State is store.Tables
@@ -69,10 +71,13 @@ pub State is saved_state.Stored {
 
     timeline_is_fixed = after.log.all_changes(
       before.log,
-      (position, old_entry, _) => old_entry is none and position.time >= before.frontier,
+      (position, old_entry, new_entry) => match old_entry {
+        none => position.time >= before.frontier
+        some(_) => new_entry is none and position.time < after.horizon
+      },
     )
     kept_timeline_is_fixed = tx.keeps_rule(
-      "the log only gains messages, at times that weren't published",
+      "the log only gains messages that weren't published, and loses those before the horizon",
       timeline_is_fixed,
     )
     proved require kept_timeline_is_fixed

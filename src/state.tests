@@ -48,6 +48,22 @@ test "a frontier that was saved far past the last message stays there" {
   expect state.frontier == top
 }
 
+test "a sweep stops at its count, at 4 MB of payloads and at the horizon" {
+  var state = State { frontier: 100 }
+  for time in 0..100 {
+    state.log.put(at(time), Entry { payload: "x".repeat(65_536) })
+  }
+
+  _ = state.trim(90)
+
+  state.sweep(6)
+  expect state.log.size() == 94 and state.needs_sweep
+  state.sweep(1_000)
+  expect state.log.size() == 30 and state.needs_sweep
+  state.sweep(1_000)
+  expect state.log.size() == 10 and not state.needs_sweep
+}
+
 test "a read of the late queue stops rather than pass over a number" {
   var state = State.new()
   state.late.put(at(3), LateEntry { number: each(0, 2), payload: "y" })
@@ -86,6 +102,19 @@ test "what's published can't be added to, edited or removed" {
   expect not is_allowed(state => state.log.put(at(9), Entry { payload: "z" }))
   expect not is_allowed(state => state.log.put(at(5), Entry { payload: "z" }))
   expect not is_allowed(state => state.log.remove(at(5)))
+}
+
+test "a row from before the horizon can be removed, but not edited or added" {
+  expect is_allowed(state => {
+    state.horizon = 3
+    state.log.remove(at(2))
+  })
+
+  (time, entry) = each((2, some(Entry { payload: "z" })), (1, Entry { payload: "z" }), (5, none))
+  expect not is_allowed(state => {
+    state.horizon = 5
+    if entry is some(row) { state.log.put(at(time), row) } else { state.log.remove(at(time)) }
+  })
 }
 
 test "the late queue can't take a message that's on time, or lose one" {

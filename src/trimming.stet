@@ -1,6 +1,10 @@
 // Deletes the start of the timeline. A trim only moves the horizon, so it takes effect at once,
-// however many messages it deletes. Nothing reads the log's rows from before the horizon.
+// however many messages it deletes. Their rows stay in the log until they're swept, and no reply
+// depends on them.
 part of state
+
+// Other writers wait for a sweep, so it ends early once its payloads add up to this many bytes.
+const full_sweep_size = 4 << 20
 
 // Moves the horizon as close to `time` as the frontier and the consumers allow. If a consumer keeps
 // it short, returns that consumer.
@@ -21,7 +25,11 @@ pub fn State.trim(edit self, time: Time) -> Name? {
 
 fn State.delete_before(edit self, time: Time) {
   if time <= @horizon { return }
-  if @last_kept_before(time) is some(last) { @base = last }
+  if @last_kept_before(time) is some(last) {
+    @base = last
+    @needs_sweep = true
+  }
+
   @horizon = time
 }
 
@@ -46,4 +54,20 @@ fn State.slowest_consumer(self) -> (Name, Position)? {
 
 fn State.next_in_log(self, position: Position) -> Position? {
   @log.all().after(position).limit(1).keys().first()
+}
+
+// Removes the rows of up to `count` deleted messages.
+pub fn State.sweep(edit self, count: Int) {
+  var positions = List<Position>(), size = 0, has_more = false
+  for row in @log.all() {
+    if row.key().time >= @horizon { break }
+    has_more = positions.size >= count or size >= full_sweep_size
+    if has_more { break }
+    size += row.value().payload.size
+    positions.push(row.key())
+  }
+
+  for position in positions { @log.remove(position) }
+
+  @needs_sweep = has_more
 }
