@@ -531,6 +531,19 @@ test "a waiting read that races a trim gets the next message or is refused, and 
   })
 }
 
+test "writers that race the sweep are answered as if the rows were gone already" {
+  with_server(() => {
+    publish_two()
+    expect send("operator", "TRIM 30") == "OK 30"
+    names = ["b", "c", "d"]
+    replies = simulate(only: [], () => tasks.map(names, name => {
+      send(name, "JOIN {name}\nSEND {name} 1 40 x\nSEND a 2 20 second payload")
+    }))
+
+    expect replies.all(reply => reply == "OK active 0 0\nOK timeline\nERR trimmed")
+  })
+}
+
 // ## Failures
 
 test "nothing is published by a watermark that couldn't be saved" {

@@ -3,7 +3,7 @@
 // published, and it never throws one away.
 import ./helpers { send_batch, top }
 import ./message { MessageTime, Payload }
-import ./state { State }
+import ./state { State, weight_of }
 
 type Who = a | b | c
 type Count = Int where 1 <= it <= 4
@@ -284,7 +284,7 @@ fn check(story: Story, rows_per_sweep: SweepSize) {
   for batch in story.exchanges() {
     replies = send_batch(edit state, batch.map(exchange => exchange.request))
     expect replies == batch.map(exchange => exchange.reply).join("\n")
-    state.sweep(rows_per_sweep)
+    state.sweep(rows_per_sweep * weight_of(""))
   }
 }
 

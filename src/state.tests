@@ -48,19 +48,20 @@ test "a frontier that was saved far past the last message stays there" {
   expect state.frontier == top
 }
 
-test "a sweep stops at its count, at 4 MB of payloads and at the horizon" {
+test "a sweep takes fewer rows if they're large, and stops at the horizon" {
   var state = State { frontier: 100 }
   for time in 0..100 {
-    state.log.put(at(time), Entry { payload: "x".repeat(65_536) })
+    state.log.put(at(time), Entry { payload: if time < 50 { "x".repeat(65_536) } else { "" } })
   }
 
   _ = state.trim(90)
-
-  state.sweep(6)
-  expect state.log.size() == 94 and state.needs_sweep
-  state.sweep(1_000)
-  expect state.log.size() == 30 and state.needs_sweep
-  state.sweep(1_000)
+  state.sweep(1)
+  expect state.log.size() == 99 and state.needs_sweep
+  state.sweep(1 << 20)
+  expect state.log.size() == 83 and state.needs_sweep
+  state.sweep(33 * weight_of("x".repeat(65_536)) + 30 * weight_of(""))
+  expect state.log.size() == 20 and state.needs_sweep
+  state.sweep(1 << 20)
   expect state.log.size() == 10 and not state.needs_sweep
 }
 

@@ -12,6 +12,7 @@ import ./queries
 import ./rejection { Rejection }
 import ./retention
 import ./state { database }
+import ./sweeper
 
 const max_batch_commands = 1_000
 const max_batch_bytes = 1 << 20
@@ -60,7 +61,10 @@ fn send_reply(edit connection: listener.Connection, reply: Str) {
 
 fn respond(edit connection: listener.Connection, line: [u8], edit has_peer_closed: Bool) -> Text {
   match protocol.parse(line) {
-    :command(command) => save(read_batch(edit connection, command, as_command))
+    :command(command) => {
+      batch = read_batch(edit connection, command, as_command)
+      sweeper.keep_pace_with(batch, () => save(batch))
+    }
     :trim(time) => trim(time)
     :forget(name) => forget(read_batch(edit connection, name, as_forgotten_name))
     :query(query) => answer(query)

@@ -3,9 +3,6 @@
 // depends on them.
 part of state
 
-// Other writers wait for a sweep, so it ends early once its payloads add up to this many bytes.
-const full_sweep_size = 4 << 20
-
 // Moves the horizon as close to `time` as the frontier and the consumers allow. If a consumer keeps
 // it short, returns that consumer.
 pub fn State.trim(edit self, time: Time) -> Name? {
@@ -56,14 +53,17 @@ fn State.next_in_log(self, position: Position) -> Position? {
   @log.all().after(position).limit(1).keys().first()
 }
 
-// Removes the rows of up to `count` deleted messages.
-pub fn State.sweep(edit self, count: Int) {
-  var positions = List<Position>(), size = 0, has_more = false
+// How much work it is to sweep a message. Its row costs about as much as a kilobyte of payload.
+pub fn weight_of(payload: Payload) -> Int { 1_024 + payload.size }
+
+// Removes the rows of the first deleted messages, until their weights add up to `weight`.
+pub fn State.sweep(edit self, weight: Int) {
+  var positions = List<Position>(), swept = 0, has_more = false
   for row in @log.all() {
     if row.key().time >= @horizon { break }
-    has_more = positions.size >= count or size >= full_sweep_size
+    has_more = swept >= weight
     if has_more { break }
-    size += row.value().payload.size
+    swept += weight_of(row.value().payload)
     positions.push(row.key())
   }
 
