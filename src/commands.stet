@@ -55,7 +55,8 @@ spec fn is_acceptable(state: State, command: Command) -> Bool {
     :send(message) => {
       Position { time, producer: name, sequence } = message.position
       sender = state.producers.row(name) else return false
-      is_stored = state.has_put_in(:timeline, message) or state.has_put_in(:late, message)
+      is_stored = (state.has_put_in(:timeline, message) and time >= state.horizon)
+        or state.has_put_in(:late, message)
       is_welcome = time >= sender.watermark or (sender.status is :idle and time < state.frontier)
       (sequence <= sender.received and is_stored)
         or (sequence == sender.received + 1 and is_welcome)

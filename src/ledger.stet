@@ -1,9 +1,14 @@
-// How the producers, the frontier and the stored messages agree, in every state that the server can
-// reach. `State.rules` proves that each change keeps this true, so nothing tests it at run time.
+// How the producers, the consumers and the stored messages agree, in every state that the server
+// can reach. `State.rules` proves that each change keeps this true, so nothing tests it at run
+// time.
 part of state
 
 pub spec fn State.is_valid(self) -> Bool {
-  @keeps_each_message_once() and @late_is_numbered() and @is_up_to_date()
+  @keeps_each_message_once()
+    and @late_is_numbered()
+    and @is_up_to_date()
+    and @base_ends_what_is_deleted()
+    and @consumers_have_places()
 }
 
 pub proof fn a_new_state_is_valid() { claim State.new().is_valid() }
@@ -19,7 +24,8 @@ spec fn State.has_message(self, name: Name, sequence: Int) -> Bool {
 }
 
 // Each used sequence number has one message, in just one of the log and the late queue, and there
-// are no other messages.
+// are no other messages. A deleted message leaves no trace of its number, so after the first, it's
+// `State.rules` that keeps the rest from going missing.
 spec fn State.keeps_each_message_once(self) -> Bool {
   none_is_missing = every name: Name {
     every sequence: Int {
@@ -48,7 +54,10 @@ spec fn State.keeps_each_message_once(self) -> Bool {
     if @has_stored(position) { @has_used_sequence(position) }
   }
 
-  none_is_missing and none_is_repeated and none_is_in_both and all_are_counted
+  (none_is_missing or @base is not none)
+    and none_is_repeated
+    and none_is_in_both
+    and all_are_counted
 }
 
 // Each late message has a number of its own, from 1 to the size of the queue.
@@ -68,4 +77,22 @@ spec fn State.late_is_numbered(self) -> Bool {
   }
 
   all_are_in_range and all_differ
+}
+
+// Only published times are trimmed. Any row that's left from them is no later than the base, and is
+// due to be swept.
+spec fn State.base_ends_what_is_deleted(self) -> Bool {
+  leftovers_are_known = every position: Position {
+    if @log.row(position) is not none and position.time < @horizon {
+      @needs_sweep and @base is some(last) and position <= last
+    }
+  }
+
+  @horizon <= @frontier and leftovers_are_known and if @base is some(last) { last.time < @horizon }
+}
+
+spec fn State.consumers_have_places(self) -> Bool {
+  every name: Name {
+    if @position_of(name) is some(committed) { @has_place(committed) }
+  }
 }

@@ -12,7 +12,7 @@ import ./state { database }
 import ./sweeper
 import ./talk
 
-// These are all the writers, so the claims in commands.stet and retention.stet cover every write.
+// These are all the writers, so the claims on the functions that they call cover every write.
 claim never uses saved_state.Database.change except [
   talk.save,
   talk.trim,

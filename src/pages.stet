@@ -35,6 +35,16 @@ pub proof fn the_store_compares_positions_as_we_do(position: Position, last: Pos
   }
 }
 
+proof fn the_store_goes_by_time_first(last: Position) {
+  claim every position: Position {
+    bound: store.Prefix<Position> = last
+    (if position.time < last.time { bound.follows(position) })
+      and if position.time > last.time { comes_after(position, last) }
+  } by {
+    the_store_compares_positions_as_we_do(position, last)
+  }
+}
+
 // The size is README.md's, so that a slip in `full_page_size` can't change the claims too.
 spec fn is_full(lines: Int, payload_bytes: Int, count: Int) -> Bool {
   lines >= count or payload_bytes >= 262_144
@@ -78,6 +88,17 @@ pub fn State.read_timeline(self, after: Position?, count: Int) -> List<Message> 
 
   // A consumer can read on from any published message or the base, and from nowhere else.
   claim succeeds == (after == @base or (after is some(last) and @has_published(last)))
+
+  // So it can always read on from its committed position, and never reads across a deleted message.
+  claim if @is_valid() and after is not none {
+    every name: Name {
+      if @position_of(name) == after { succeeds }
+    }
+  }
+
+  claim if @is_valid() and succeeds and @base is some(deleted) {
+    after is some(last) and deleted <= last
+  }
 
   match after {
     some(position) => @check_place(position)

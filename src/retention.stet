@@ -10,6 +10,12 @@ pub fn trim(edit state: State, time: Time) -> Text {
 
 // Returns a line for each name.
 pub fn forget_all(edit state: State, names: [Name]) -> Text {
+  // Just those consumers are forgotten, and that deletes no message by itself.
+  claim state.horizon == (old state).horizon and state.base == (old state).base
+  claim every name: Name {
+    state.position_of(name) == if names.has(name) { none } else { (old state).position_of(name) }
+  }
+
   for name in names { state.forget(name) }
 
   names.map(_ => "OK").join("\n")

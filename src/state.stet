@@ -298,8 +298,7 @@ spec fn State.has_used_sequence(self, position: Position) -> Bool {
 
 pub spec fn State.has_put_in(self, destination: Destination, message: Message) -> Bool {
   match destination {
-    :timeline =>
-      message.position.time >= @horizon and @log.row(message.position)?.payload == message.payload
+    :timeline => @log.row(message.position)?.payload == message.payload
     :late => @late.row(message.position)?.payload == message.payload
   }
 }
@@ -325,13 +324,20 @@ pub fn State.receive(edit self, message: Message) -> Destination {
   claim if (old self).is_valid() { @is_valid() }
   claim @has_waited_for_all(old @frontier) and @has_stopped_at_a_named_time(old @frontier)
 
-  // A retry gets its first reply, however far the timeline has moved.
-  claim if (old self).is_valid() and (old self).has_put_in(:timeline, message) {
+  // A retry gets its first reply, however far the timeline has moved, until it's deleted.
+  claim if (old self).is_valid()
+      and (old self).has_put_in(:timeline, message)
+      and message.position.time >= old @horizon {
     succeeds and result is :timeline
   }
 
   claim if (old self).is_valid() and (old self).has_put_in(:late, message) {
     succeeds and result is :late
+  }
+
+  // Nothing enters the log behind the horizon, so no retry brings a deleted message back.
+  claim if (old self).is_valid() and message.position.time < old @horizon {
+    identical(@log, old @log) and if succeeds { result is :late }
   }
 
   Message { position, payload } = message
