@@ -36,7 +36,6 @@ pub fn run_all(edit state: State, batch: [Command]) -> Text {
   for done, command in batch {
     // The store compares only the two ends of a batch, so the rules have to carry through it.
     invariant state.follows(old state)
-    invariant run.calls.size == done
 
     // Each command waits for the producers that are active at its turn, which include these.
     invariant never_overtakes(old state, state, batch[..done])

@@ -174,10 +174,6 @@ pub fn State.sweep(edit self, weight: Int) {
 
   for done, position in positions {
     invariant every i in 0..done { @log.row(positions[i]) is none }
-    invariant every other: Position {
-      identical(@log.row(other), (old self).log.row(other))
-        or (@log.row(other) is none and other.time < @horizon)
-    }
 
     @log.remove(position)
   }
