@@ -1,8 +1,11 @@
 // Tries the built server with real sockets and a real disk. Producers upload a backlog at once,
 // with the largest names and payloads. It's all published by one IDLE, and replayed after a kill,
 // along with a late queue of the idle producer's messages. One client sends as much as it may
-// before it reads a reply. Last, the producers sign off, which publishes a backlog from the disk.
+// before it reads a reply. The producers sign off, which publishes a backlog from the disk. Last,
+// the most consumers that there can be are forgotten, and it's all trimmed just before a kill.
+import codec
 import exec
+import io
 import net
 import settings
 import tasks
@@ -11,6 +14,8 @@ import server/listener
 const producer_count = 8
 const messages_each = 10_000
 const batch_size = 500
+const consumer_count = 100_000
+const noise_count = 1_000
 const top = 9_223_372_036_854_775_807
 
 fn name_of(producer: Int) -> Text { producer.zero_pad(64) }
@@ -126,8 +131,7 @@ fn send_as_slow(edit client: listener.Connection, round: Int, time_at: fn(Int) -
     "SEND slow {round * messages_each + i + 1} {time_at(i)} {payload_at(i)}\n"
   })
 
-  client.send(lines.join(""))
-  for _ in lines { check_line(edit client, "OK timeline") }
+  check_all(edit client, lines, "OK timeline")
 }
 
 fn sign_off_all(edit client: listener.Connection) {
@@ -139,6 +143,48 @@ fn sign_off_all(edit client: listener.Connection) {
 
 fn check_signed_off_at(edit client: listener.Connection, frontier: Int) {
   check_reply(edit client, "BLOCKER", "OK {frontier} {name_of(0)} {top}")
+}
+
+fn check_all(edit client: listener.Connection, lines: [Text], expected: Str) {
+  client.send(lines.join(""))
+  for _ in lines { check_line(edit client, expected) }
+}
+
+// Publishes the largest payloads, which the store can't compress by more than half.
+fn send_noise(edit client: listener.Connection) {
+  for number in 3 * messages_each + 1..=3 * messages_each + noise_count {
+    payload = codec.hex(Random.bytes(32 << 10))
+    check_reply(edit client, "SEND slow {number} {number} {payload}", "OK timeline")
+  }
+}
+
+fn trim_all(edit client: listener.Connection, frontier: Int) {
+  first = "0:{name_of(0)}:{sequence_at(0)}"
+  names = List.filled_by(consumer_count, name_of)
+  check_all(edit client, names.map(name => "COMMIT {name} {first}\n"), "OK")
+  check_reply(edit client, "COMMIT extra {first}", "ERR quota")
+  check_reply(edit client, "CONSUMERS", "OK 1000")
+  for name in names.first_items(1_000) { check_line(edit client, "{name} {first}") }
+
+  check_reply(edit client, "TRIM {top}", "OK 0 {names[0]}")
+  check_all(edit client, names.map(name => "FORGET {name}\n"), "OK")
+  check_reply(edit client, "TRIM {top}", "OK {frontier}")
+}
+
+// This leaves out the space that the store holds in reserve.
+fn stored_bytes() -> Int {
+  files = io.walk("data", _ => true).filter(entry => not entry.name.ends_with("room"))
+  files.sum(entry => entry.stat.size)
+}
+
+fn wait_for_folder_to_shrink(limit: Int) {
+  for _ in 0..60 {
+    // A file may be removed as the folder is walked.
+    if (stored_bytes() catch _ { limit }) < limit { return }
+    _ = tasks.sleep(1s)
+  }
+
+  panic("the trimmed space didn't come back")
 }
 
 fn start_server(port: net.Port) -> exec.Child {
@@ -178,7 +224,19 @@ fn main() {
     check_signed_off_at(edit client, 2 * messages_each)
     send_as_slow(edit client, 2, i => 2 * messages_each + i)
     check_signed_off_at(edit client, 3 * messages_each)
+    send_noise(edit client)
   })
 
-  if exec.stop(restarted, :term, 30s) is not :exited(0) { panic("the server didn't stop cleanly") }
+  last = 3 * messages_each + noise_count
+  with_client(port, client => trim_all(edit client, last + 1))
+  if exec.stop(restarted, :kill, 10s) is not :killed(_) { panic("the server wasn't killed") }
+  trimmed = start_server(port)
+  wait_for_folder_to_shrink(noise_count * (16 << 10))
+  with_client(port, client => {
+    check_reply(edit client, "HORIZON", "OK {last + 1} {last}:slow:{last}")
+    check_reply(edit client, "READ start 1", "ERR trimmed")
+    check_late_queue(edit client)
+  })
+
+  if exec.stop(trimmed, :term, 30s) is not :exited(0) { panic("the server didn't stop cleanly") }
 }
