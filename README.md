@@ -44,7 +44,7 @@ A request is a line of UTF-8, with one space between words. Replies come in orde
 | Request | Reply | |
 |-|-|-|
 | `JOIN producer` | `OK status received watermark` | Adds an active producer, or tells a known one where it left off. |
-| `SEND producer sequence time payload` | `OK timeline` or `OK late` | Says where the message went. Sending it again gets the same reply, and stores nothing. |
+| `SEND producer sequence time payload` | `OK timeline` or `OK late` | Says where the message went. Sending it again stores nothing, and gets the same reply until it's trimmed. |
 | `WATERMARK producer sent time` | as for `JOIN` | Promises that no message after the first `sent` is earlier than `time`. |
 | `IDLE producer`, `RESUME producer` | as for `JOIN` | Stops waiting for a producer, or starts again. |
 | `BLOCKER` | `OK frontier producer watermark` | Names the active producer with the lowest watermark. With none active, it's `OK frontier`. |
@@ -70,42 +70,69 @@ While there are active producers and all of them have signed off, every buffered
 
 **Every other watermark is trusted, however far ahead, and can't be taken back.** So check the unit. If a producer promises nanoseconds where the rest use milliseconds, the frontier goes there for good as soon as the rest are idle or have signed off. From then on, no message that's dated in milliseconds can reach the timeline.
 
+## Trimming
+
+`TRIM time` deletes the start of the timeline, and takes any time that a watermark may have. The *horizon* starts at 0 and never goes back, and the timeline's messages that are earlier than it are deleted. The *base* is the position of the last of those, or `start` if there are none.
+
+The horizon moves to the lowest of the given time, the frontier, and the time of the first published message after each consumer's committed position. If that's short of both the given time and the frontier, the reply names the consumer with the earliest committed position, and of several, the first by name. Wait for it or `FORGET` it, and trim again.
+
+**Consumers.** `READ` and `COMMIT` take the base as they would a published position. Any other position that's earlier than the horizon gets `ERR trimmed`, and so does `READ start` once a message has been deleted. A consumer holds trims back only once it has committed. So a new one should ask `HORIZON`, commit the base unless it's `start`, and read on from there.
+
+**Producers.** A `SEND` with a used sequence number and a time before the horizon can't be compared with the original, so the server can't tell a retry from a different message. It gets `ERR trimmed` and stores nothing, unless the late queue has a message at that position. If it was a retry, count it as delivered and go on to the next number. If you aren't sure, ask `JOIN` how many messages were received, and give a new message the number after that.
+
+The late queue isn't trimmed, and still takes messages from before the horizon.
+
+**The disk.** A trim takes effect at once. Its space comes back in the background, with no further request, and a restart carries that on. Deleted payloads linger in the folder's files until then, which is a few seconds plus about ten for each million messages or gigabyte. That takes longer while the server is busy, stopped or unable to write. If trims come so often that it never catches up, the store still erases each payload within a day of removing its row. Backups and freed disk blocks aren't wiped.
+
+`TRIM` and `FORGET` work when the disk is too full for `SEND`, because the store holds up to 350 MB of it in reserve. Send them on a connection of their own, since a write that's refused closes its connection. The store lets go of the reserve when the disk fills, so don't let another program take that space.
+
+Once a folder has been trimmed, a build from before `TRIM` won't open it.
+
 ## What's proved
 
-The proofs begin at a parsed request, and end at the stored state or at a page of messages. They assume that the store library works as documented, and they're about calls that don't panic. Four of them hold for data that began as an empty folder, and nothing checks an existing folder against them: that messages are kept once, that a retry gets its first reply, that publishing never lags, and that the late queue's numbers lead to every message in it.
+The proofs begin at a parsed request, and end at the stored state or at a page of messages. They assume that the store library works as documented, and they're about calls that don't panic. Some hold for data that began as an empty folder, and nothing checks an existing folder against them: that messages are kept once, that a retry gets its first reply, that publishing never lags, that the late queue's numbers lead to every message in it, and those marked † below.
 
 **Writing**
-- Only one function writes to the store, and a batch's commands run once each and in order. That this one-line function does nothing but run a batch is only tested.
+- Only four short functions write to the store: for a batch of commands, a `TRIM`, a batch of `FORGET`s, and a *sweep*, which removes deleted messages' rows. That each does just that job is only tested. Below, a command is any request that writes, but for `TRIM` and `FORGET`.
+- A batch's commands run once each and in order.
 - A command is accepted exactly when the rules above and in NOTES.md allow it. A rejected one changes nothing.
-- No batch moves the frontier back, edits or removes a stored message, or adds one to the part that's published.
+- No write moves the frontier or the horizon back, edits a stored message, or adds one to the part that's published. None removes a message, but for the timeline's from before the horizon.
 - No command moves the frontier to a time that an active producer hasn't passed, or moves it with none active. It moves only to the watermark of an active producer that hasn't signed off, or to just past a message on the timeline.
 - While any producer is active, no message that they've all passed is left unpublished. Nor does the frontier lag behind their lowest watermark, unless they've all signed off.
 - The blocker is the active producer with the lowest watermark, and of several, the first by name.
 - A producer's status, count and watermark are recorded as asked, and nothing else changes them. It's never forgotten, and its count and watermark never go down.
-- A confirmed message is stored where its reply says, and a retry gets the same reply. A new one goes to the late queue exactly if its time is published.
-- Each used sequence number has one message, in just one of the log and the late queue, and there are no other messages.
-- An accepted commit is saved, and nothing else moves a consumer. A committed position is a published message's, and never moves back.
+- A confirmed message is stored where its reply says, and a retry gets the same reply until the message is deleted. A new one goes to the late queue exactly if its time is published.
+- Each used sequence number has at most one message, in just one of the log and the late queue, and there are no other messages. Until something is deleted, each has exactly one.
+- An accepted commit is saved, and no other command moves a consumer. A committed position is a published message's or the base, and never moves back. `FORGET` removes just the consumers that it names.
+
+**Trimming**
+- Only `TRIM` moves the horizon. It goes to the lower of the given time and the frontier, or else the slowest consumer is named, and the horizon has come up to a message after that consumer's position. A trim changes no message, producer or consumer.
+- A message is deleted only if it's published and earlier than the given time, and the base is the last that was deleted. † That every consumer has committed it is checked on every trim, as below.
+- No `SEND` from before the horizon enters the timeline, so no retry brings a deleted message back. †
+- A sweep removes only rows from before the horizon, and while any are left, the saved state says that one is due. †
 
 **Reading**
 - Positions are ordered by time, then name, then sequence.
 - A page of the timeline has only published messages, in that order. It starts just after the given position, skips nothing, and ends only when it's full or no published message is left. One case is only tested: that the store finds the right place to start among different producers' messages with the same time.
-- A read is refused exactly if its position isn't a published message's.
+- A read is refused exactly if its position is neither the base nor that of a published message that hasn't been deleted. So a consumer can always read on from its committed position, and no read begins before the base. †
 
 ## What's checked at run time
 
 - Each page of the late queue is checked, as it's read, to have the next numbers and not to end early, since a proof can't see into an index on disk. If that fails, the read panics and no page is sent. It's proved that a page which passes skips no message.
-- Before it saves a batch, the store checks again that the frontier, the producers and the consumers haven't gone back, and that no stored or published message has changed.
+- Each trim checks that its base is in the range that it asked the store for, and that it isn't past the slowest consumer, since a proof can't follow the store's search among tied messages. If that fails, the trim panics and deletes nothing. It's proved that a trim which passes costs no consumer a message. †
+- Before it saves a write, the store checks again that the frontier, the horizon, the producers and the consumers haven't gone back, and that no stored or published message has changed, or gone unless it's from before the horizon.
 
 ## What's only tested
 
 - Parsing, gathering pipelined lines into a batch, and sending the replies in order, even to a client that's still writing.
-- The text of the replies, apart from those to an accepted `SEND`. That includes which `ERR` is given, and that `READ`, `LATE`, `BLOCKER` and `POSITION` ask for and print what's proved above. `PRODUCERS` and `CONSUMERS` have no proof.
+- The text of the replies, apart from those to an accepted `SEND`. That includes which `ERR` is given, and that `READ`, `LATE`, `BLOCKER`, `POSITION`, `TRIM` and `HORIZON` ask for and print what's proved above. `PRODUCERS` and `CONSUMERS` have no proof.
 - The limits on a page's lines and bytes, and on the number of producers and consumers.
 - Waiting reads, timeouts and shutdown.
 - That confirmed writes survive crashes and disk faults.
+- That no reply depends on how far sweeping has got, that the space comes back, and that a full disk recovers. The delays during a large trim, and the folder's size under a steady load, were only measured by hand.
 
 The tests compare every command and query with a slow model, alone and in batches, and on the running server across kills and power cuts. They also simulate races and disk faults, and load the built program.
 
 ## The code
 
-In src/, **talk** handles a connection, **protocol** parses its lines, and **commands** and **queries** answer them. **state** has the tables and the rules for changing them, on top of the types in **message** and **producer**. Its part **pages** reads them, and **ledger** says how they always agree.
+In src/, **talk** handles a connection, **protocol** parses its lines, and **commands**, **retention** and **queries** answer them. **sweeper** gives trimmed space back. **state** has the tables and the rules for changing them, on top of the types in **message** and **producer**. Its part **pages** reads them, **trimming** deletes from them, and **ledger** says how they always agree.
