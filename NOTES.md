@@ -34,6 +34,7 @@ None.
 - A trim that a consumer held back isn't remembered, so the rest waits for another `TRIM`.
 - A position that's earlier than the horizon, and isn't the base, gets `ERR trimmed` whether or not a message was ever there. That comes before `ERR backward` and `ERR quota`.
 - Trimming millions of messages delays no reply by more than a second, and a server that's never trimmed pays nothing for it.
+- If the disk is too full even for `TRIM` or `FORGET`, they're tried again for a few seconds before they get `ERR unavailable`.
 - Under a steady load that's committed and trimmed, the folder stops growing. While trimmed space is coming back, `SEND`s share that work, and are a little slower.
 - There's room for 100,000 producers and 100,000 consumers, and for as many messages as the disk holds.
 - A connection is closed after five minutes of silence, or if one line takes 30 seconds to arrive. That doesn't make its producer idle.

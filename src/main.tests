@@ -626,6 +626,43 @@ test "TRIM and FORGET work on a disk that's too full for SEND, and the server re
   })
 }
 
+test "TRIM and FORGET work at the moment that the disk fills, beside a SEND that doesn't fit" {
+  with_server(() => {
+    publish_two()
+    expect send("audit", "COMMIT audit 10:a:1") == "OK"
+    wait(5s)  // The store sets its reserve aside.
+    main_host().edit_disk(disk => { disk.free_bytes = 0 })
+    (request, expected) = each(("TRIM 30", "OK 20 audit"), ("FORGET audit", "OK"))
+    (_, reply) = simulate(
+      only: [],
+      () => tasks.all(
+        () => send("web", "SEND a 3 40 {"x".repeat(60_000)}"),
+        () => send("operator", request),
+      ),
+    )
+    expect reply == expected
+  })
+}
+
+test "TRIM and FORGET wait a moment for the store to free its reserve, but not for ever" {
+  with_server(() => {
+    publish_two()
+    expect send("audit", "COMMIT audit 10:a:1") == "OK"
+    (request, expected) = each(("TRIM 30", "OK 20 audit"), ("FORGET audit", "OK"))
+    set_disk_fault(:full)
+    expect send("operator", request) == "ERR unavailable"
+
+    (reply, _) = tasks.all(
+      () => send("operator-again", request),
+      () => {
+        wait(1500ms)
+        set_disk_fault(:ok)
+      },
+    )
+    expect reply == expected
+  })
+}
+
 test "whatever fails, a trim happens whole or not at all, and is kept once it's confirmed" {
   with_server(() => {
     publish_two()

@@ -1,5 +1,6 @@
 // Handles one connection. A write gets its reply only once it's safely on disk, and a read sees
 // only what's on disk.
+import backoff
 import error
 import net
 import server/listener
@@ -65,8 +66,11 @@ fn respond(edit connection: listener.Connection, line: [u8], edit has_peer_close
       batch = read_batch(edit connection, command, as_command)
       sweeper.keep_pace_with(batch, () => save(batch))
     }
-    :trim(time) => trim(time)
-    :forget(name) => forget(read_batch(edit connection, name, as_forgotten_name))
+    :trim(time) => retry_while_full(() => trim(time))
+    :forget(name) => {
+      names = read_batch(edit connection, name, as_forgotten_name)
+      retry_while_full(() => forget(names))
+    }
     :query(query) => answer(query)
     :waiting_read(after, count, timeout) => {
       wait_for_message(edit connection, after, timeout, edit has_peer_closed)
@@ -91,6 +95,12 @@ fn forget(names: [Name]) -> Text {
     tx.allow_when_full()
     retention.forget_all(edit state, names)
   })
+}
+
+// Just after the disk fills, the store may refuse even a removal until it has freed its reserve.
+// These attempts span a few seconds.
+fn retry_while_full(attempt: fn() -> Text fails error.Error) -> Text {
+  backoff.retry(attempt, e => e.status == 507 and e.had_no_effect(), max_attempts: 7)
 }
 
 fn answer(query: Query) -> Text {
