@@ -1,7 +1,7 @@
 # Notes
 
 ## Open questions
-None.
+- What should `READ @time` give if a message at that time or later has been trimmed? The ticket doesn't mention trimming, and beginning at the first message that's left would break rule 10. So it gets `ERR trimmed`, exactly if `time` is the base's time or earlier. A time between the base and the horizon is answered, since nothing is missing from its page.
 
 ## Rules that must always hold
 1. The timeline never goes backward, and what I've read from it is the same on every replay. Only a replay of deleted messages is refused.
@@ -16,6 +16,7 @@ None.
 10. A read gives just what it would have given with no trimming, or is refused. It never skips a message, and I can always read on from my committed position.
 11. A deleted message's sequence number stays used, so no retry brings it back.
 12. The horizon never goes back. A trim takes effect whole and at once, and no reply depends on how much of its space has come back.
+13. A read from a time shows only published messages, in the timeline's order, and none that's earlier than that time.
 
 ## Other rules
 - A message at exactly a watermark's time is still allowed, so that time isn't published yet.
@@ -29,6 +30,7 @@ None.
 - Names are compared by their bytes. If several producers have the lowest watermark, `BLOCKER` names the first.
 - A data folder opens with the frontier that it was saved with, even the highest.
 - A consumer replays by reading from an earlier position, since it can't commit one. Positions in the late queue aren't committed.
+- A read from a time is as quick near the end of a timeline of millions as at its start.
 - A waiting read is answered early if the server is stopping or the client closes its sending side.
 - Only a consumer that has committed holds a trim back. One that has only read doesn't.
 - A trim that a consumer held back isn't remembered, so the rest waits for another `TRIM`.
