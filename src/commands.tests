@@ -188,6 +188,8 @@ test "the earliest and the latest times can both be published" {
   ])
   expect send(edit state, "READ start 9223372036854775807")
     == "OK 2\n0:a:2 first\n9223372036854775806:a:1 last"
+  expect send(edit state, "READ @{top - 1} 9") == "OK 1\n{top - 1}:a:1 last"
+  expect send(edit state, "READ @{top} 9") == "OK 0"
 }
 
 test "signing off with an empty timeline leaves every time open to a new producer" {
@@ -235,6 +237,7 @@ test "a page of large messages ends early, and the next one has the rest" {
   _ = send(edit state, "WATERMARK a 5 2")
 
   expect send(edit state, "READ start 9").starts_with("OK 4\n")
+  expect send(edit state, "READ @1 9") == send(edit state, "READ start 9")
   expect send(edit state, "READ 1:a:4 9") == "OK 1\n1:a:5 {payload}"
 
   _ = send(edit state, "IDLE a")
@@ -252,6 +255,7 @@ test "a page ends at 1,000 lines, and the next one has the rest" {
 
   timeline = List.filled_by(1_000, i => "1:a:{i + 1} x").join("\n")
   expect send(edit state, "READ start 1001") == "OK 1000\n{timeline}"
+  expect send(edit state, "READ @1 1001") == "OK 1000\n{timeline}"
   expect send(edit state, "READ 1:a:1000 1001") == "OK 1\n1:a:1001 x"
 
   late = List.filled_by(1_000, i => "{i + 1} 1:b:{i + 1} y").join("\n")

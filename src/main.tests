@@ -393,6 +393,98 @@ test "a deleted payload leaves the files within seconds, though the server is ki
   })
 }
 
+// ## Reading from a time
+
+fn publish_with_a_tie() {
+  upload = [
+    "JOIN a\nJOIN b",
+    "SEND b 1 20 r\nSEND a 1 10 p\nSEND a 2 20 q\nSEND a 3 30 s\nSEND b 2 60 t",
+    "WATERMARK a 3 50\nWATERMARK b 2 50",
+  ]
+  expect send("setup", upload.join("\n")).count("OK") == 9
+}
+
+fn read_around_the_tie() {
+  check_exchanges("audit", [
+    ("READ @20 10", "OK 3\n20:a:2 q\n20:b:1 r\n30:a:3 s"),
+    ("READ @11 10", "OK 3\n20:a:2 q\n20:b:1 r\n30:a:3 s"),
+    ("READ @21 10", "OK 1\n30:a:3 s"),
+    ("READ @0 1", "OK 1\n10:a:1 p"),
+    ("READ @20 1", "OK 1\n20:a:2 q"),
+    ("READ 20:a:2 1", "OK 1\n20:b:1 r"),
+    ("READ @31 10", "OK 0"),
+    ("READ @50 10", "OK 0"),
+    ("READ @60 10", "OK 0"),
+    ("READ @{top} 10", "OK 0"),
+  ])
+}
+
+fn wait_for_a_time() {
+  expect send("waiter", "READ @70 10 60000") == ""
+  check_exchanges("setup", [
+    ("SEND a 4 70 u", "OK timeline"),
+    ("WATERMARK a 4 70", "OK active 4 70"),
+    ("WATERMARK b 2 70", "OK active 2 70"),
+    ("READ 30:a:3 10", "OK 1\n60:b:2 t"),
+  ])
+  expect receive("waiter") == ""
+
+  expect send("setup", "WATERMARK a 4 71\nWATERMARK b 2 71") == "OK active 4 71\nOK active 2 71"
+  expect receive("waiter") == "OK 1\n70:a:4 u\n"
+}
+
+test "a read from a time begins with the first published message that's no earlier" {
+  with_server(() => {
+    publish_with_a_tie()
+    read_around_the_tie()
+    wait_for_a_time()
+    expect send("setup", "IDLE b\nSEND b 3 25 v") == "OK idle 2 71\nOK late"
+    kill()
+    start([])
+    check_exchanges("after", [
+      ("READ @21 10", "OK 3\n30:a:3 s\n60:b:2 t\n70:a:4 u"),
+      ("READ @ 10", "ERR invalid"),
+      ("READ @-1 10", "ERR invalid"),
+      ("READ @9223372036854775808 10", "ERR invalid"),
+      ("READ @20:a:2 10", "ERR invalid"),
+      ("READ @20 0", "ERR invalid"),
+      ("READ 20 10", "ERR invalid"),
+      ("COMMIT audit @20", "ERR invalid"),
+      ("LATE @0 10", "ERR invalid"),
+      ("READ @20", "ERR syntax"),
+    ])
+  })
+}
+
+test "a read from a time includes the earliest position that the time can have" {
+  with_server(() => {
+    check_exchanges("audit", [
+      ("READ @0 10", "OK 0"),
+      ("JOIN -", "OK active 0 0"),
+      ("SEND - 1 5 x", "OK timeline"),
+      ("SEND - 2 0 y", "OK timeline"),
+      ("WATERMARK - 2 6", "OK active 2 6"),
+      ("READ @5 10", "OK 1\n5:-:1 x"),
+      ("READ @0 10", "OK 2\n0:-:2 y\n5:-:1 x"),
+    ])
+  })
+}
+
+test "a read from a time is refused only if it asks for a deleted message, swept or not" {
+  with_server(() => {
+    publish_with_a_tie()
+    expect send("operator", "TRIM 25") == "OK 25"
+    wait(each(0s, 5s))
+    check_exchanges("audit", [
+      ("READ @0 10", "ERR trimmed"),
+      ("READ @20 10", "ERR trimmed"),
+      ("READ @20 10 60000", "ERR trimmed"),
+      ("READ @21 10", "OK 1\n30:a:3 s"),
+      ("READ @25 10", "OK 1\n30:a:3 s"),
+    ])
+  })
+}
+
 // ## The model
 
 type Restart = kill | power_loss | shutdown

@@ -43,6 +43,9 @@ pub fn Position.first_at(time: MessageTime) -> Position {
 
 pub fn Position.text(self) -> Text { "{@time}:{@producer}:{@sequence}" }
 
+// Where a read begins: just after a position, at the very start if there's none, or at a time.
+pub type Start = after(Position?) | at(Time)
+
 pub data Message { position: Position, payload: Payload }
 
 pub fn Message.text(self) -> Text { "{@position.text()} {@payload}" }

@@ -45,13 +45,21 @@ proof fn the_store_goes_by_time_first(last: Position) {
   }
 }
 
+// Whether a read from `start` asks for the message at `position`.
+spec fn is_asked_for(position: Position, start: Start) -> Bool {
+  match start {
+    :after(last) => comes_after(position, last)
+    :at(time) => position.time >= time
+  }
+}
+
 // The size is README.md's, so that a slip in `full_page_size` can't change the claims too.
 spec fn is_full(lines: Int, payload_bytes: Int, count: Int) -> Bool {
   lines >= count or payload_bytes >= 262_144
 }
 
-// Returns up to `count` of the published messages that follow `after`, or the first ones.
-pub fn State.read_timeline(self, after: Position?, count: Int) -> List<Message> {
+// Returns up to `count` of the published messages from `start` on.
+pub fn State.read_timeline(self, start: Start, count: Int) -> List<Message> {
   // A consumer is never shown a message that's still in the buffer.
   claim if succeeds {
     every shown in result {
@@ -65,18 +73,18 @@ pub fn State.read_timeline(self, after: Position?, count: Int) -> List<Message> 
   }
 
   claim if succeeds {
-    every shown in result { comes_after(shown.position, after) }
+    every shown in result { is_asked_for(shown.position, start) }
   }
 
-  tested claim if succeeds and after is some(last) {
+  tested claim if succeeds and start is :after(some(last)) {
     every shown in result { last < shown.position }
   }
 
-  // It skips nothing. Each published message after `after` is on the page, unless the page is full
-  // and ends before it.
+  // It skips nothing. Each published message from `start` on is on the page, unless the page is
+  // full and ends before it.
   claim if succeeds {
     every position: Position {
-      if @has_published(position) and comes_after(position, after) {
+      if @has_published(position) and is_asked_for(position, start) {
         (any shown in result { shown.position == position })
           or (is_full(result.size, result.sum(shown => shown.payload.size), count)
             and every shown in result { shown.position < position })
@@ -87,26 +95,42 @@ pub fn State.read_timeline(self, after: Position?, count: Int) -> List<Message> 
   claim if succeeds { result.size <= max(count, 0) }
 
   // A consumer can read on from any published message or the base, and from nowhere else.
-  claim succeeds == (after == @base or (after is some(last) and @has_published(last)))
+  claim if start is :after(after) {
+    succeeds == (after == @base or (after is some(last) and @has_published(last)))
+  }
 
   // So it can always read on from its committed position, and never reads across a deleted message.
-  claim if @is_valid() and after is not none {
+  claim if @is_valid() and start is :after(after) and after is not none {
     every name: Name {
       if @position_of(name) == after { succeeds }
     }
   }
 
   claim if @is_valid() and succeeds and @base is some(deleted) {
-    after is some(last) and deleted <= last
+    match start {
+      :after(after) => after is some(last) and deleted <= last
+      :at(time) => deleted.time < time
+    }
   }
 
-  match after {
-    some(position) => @check_place(position)
-    none => if @base is not none { fail Rejection.trimmed }
+  rows = match start {
+    :after(after) => {
+      match after {
+        some(position) => @check_place(position)
+        none => if @base is not none { fail Rejection.trimmed }
+      }
+
+      @log.all().after(after)
+    }
+    :at(time) => {
+      if @base is some(deleted) and time <= deleted.time { fail Rejection.trimmed }
+      earliest = MessageTime.of(time) else return []  // No message has the highest time.
+      @log.all().from(Position.first_at(earliest))
+    }
   }
 
   var page = List<Message>(), size = 0
-  for row in @log.all().after(after).limit(count) {
+  for row in rows.limit(count) {
     // The rows that are still to come are later than those on the page.
     invariant every position: Position {
       if page.last() is some(last) and _rest.rows_left().get(position) is not none {
@@ -121,7 +145,7 @@ pub fn State.read_timeline(self, after: Position?, count: Int) -> List<Message> 
 
     // No row has been passed over.
     invariant every position: Position {
-      if @log.row(position) is not none and comes_after(position, after) {
+      if @log.row(position) is not none and is_asked_for(position, start) {
         (any shown in page { shown.position == position })
           or (_rest.rows_left().get(position) is not none
             and every shown in page { shown.position < position })

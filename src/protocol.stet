@@ -1,5 +1,5 @@
 // Parses a line into a request. README.md describes the protocol.
-import ./message { Message, MessageTime, Name, Payload, Position, Sequence, Time }
+import ./message { Message, MessageTime, Name, Payload, Position, Sequence, Start, Time }
 import ./producer { Status }
 import ./rejection { Rejection }
 
@@ -13,7 +13,7 @@ pub type Request =
   | trim(Time)
   | forget(consumer: Name)
   | query(Query)
-  | waiting_read(after: Position?, count: Count, timeout: Duration)
+  | waiting_read(start: Start, count: Count, timeout: Duration)
 
 pub type Command =
   | join(producer: Name)
@@ -26,7 +26,7 @@ pub type Query =
   | blocker
   | horizon
   | producers(after: Name?)
-  | timeline(after: Position?, count: Count)
+  | timeline(start: Start, count: Count)
   | late(after: Int, count: Count)
   | position(consumer: Name)
   | consumers(after: Name?)
@@ -55,9 +55,9 @@ pub fn parse(line: [u8]) -> Request {
     ["BLOCKER"] => :query(:blocker)
     ["PRODUCERS"] => :query(:producers(none))
     ["PRODUCERS", after] => :query(:producers(parse_name(after)))
-    ["READ", after, count] => :query(:timeline(parse_start(after), parse_count(count)))
-    ["READ", after, count, timeout] =>
-      :waiting_read(parse_start(after), parse_count(count), parse_timeout(timeout))
+    ["READ", start, count] => :query(:timeline(parse_start(start), parse_count(count)))
+    ["READ", start, count, timeout] =>
+      :waiting_read(parse_start(start), parse_count(count), parse_timeout(timeout))
     ["LATE", after, count] => :query(:late(parse_number(after), parse_count(count)))
     else => fail Rejection.syntax
   }
@@ -79,8 +79,9 @@ fn first_word(text: Str) -> (Str, Str) {
   (word, rest else fail Rejection.syntax)
 }
 
-fn parse_start(word: Str) -> Position? {
-  if word == "start" { none } else { parse_position(word) }
+fn parse_start(word: Str) -> Start {
+  if word.strip_prefix("@") is some(time) { return :at(parse_time(time)) }
+  if word == "start" { :after(none) } else { :after(parse_position(word)) }
 }
 
 fn parse_position(word: Str) -> Position {

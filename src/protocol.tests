@@ -4,7 +4,7 @@ test "a payload is kept exactly as it was sent" {
 }
 
 test "a line with the wrong shape is a syntax error" {
-  line = each("", "HELLO", "join web", "JOIN", "JOIN a b", "TRIM", "SEND web 1 10")
+  line = each("", "HELLO", "join web", "JOIN", "JOIN a b", "TRIM", "SEND web 1 10", "READ @20")
   expect parse(line) fails Rejection.syntax
 }
 
@@ -22,6 +22,18 @@ test "an argument that's out of range is invalid" {
     "READ start 1 9223372036854775807",
     "READ 10:web 1",
     "READ 10:web:1:1 1",
+    "READ @ 10",
+    "READ @-1 10",
+    "READ @+1 10",
+    "READ @@1 10",
+    "READ @start 10",
+    "READ @9223372036854775808 10",
+    "READ @20:a:2 10",
+    "READ @20 0",
+    "READ @20 1 60001",
+    "READ 20 10",
+    "COMMIT audit @20",
+    "LATE @0 10",
     "LATE -1 1",
     "SEND web 0 10 x",
     "SEND web 1 -1 x",
@@ -42,4 +54,8 @@ test "names and payloads may be as long as their limits, and no longer" {
 test "a position reads back as it was written" (time: MessageTime, sequence: Sequence) {
   position = Position { time, producer: "web-1.eu_A", sequence }
   expect parse_position(position.text()) == position
+}
+
+test "a read may begin at any time that a watermark may have" (time: Time) {
+  expect parse("READ @{time} 1") is :query(:timeline(:at(parsed), _)) and parsed == time
 }

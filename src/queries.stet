@@ -21,8 +21,8 @@ pub fn run(state: State, query: Query) -> Text {
       page = state.producers.all().after(after).limit(max_page_lines)
       listing(page.map(row => "{row.key()} {row.value().summary()}"))
     }
-    :timeline(after, count) => {
-      page = state.read_timeline(after, min(count, max_page_lines))
+    :timeline(start, count) => {
+      page = state.read_timeline(start, min(count, max_page_lines))
       listing(page.map(message => message.text()))
     }
     :late(after, count) => {

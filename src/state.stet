@@ -3,7 +3,7 @@ part ledger, pages, trimming
 
 import server/saved_state
 import server/store
-import ./message { Message, MessageTime, Name, Payload, Position, Time }
+import ./message { Message, MessageTime, Name, Payload, Position, Start, Time }
 import ./producer { Destination, Producer, Status }
 import ./rejection { Rejection }
 

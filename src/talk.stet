@@ -7,7 +7,7 @@ import server/listener
 import server/rules
 import server/store
 import ./commands
-import ./message { Name, Position, Time }
+import ./message { Name, Start, Time }
 import ./protocol { Command, Query, Request }
 import ./queries
 import ./rejection { Rejection }
@@ -72,9 +72,9 @@ fn respond(edit connection: listener.Connection, line: [u8], edit has_peer_close
       retry_while_full(() => forget(names))
     }
     :query(query) => answer(query)
-    :waiting_read(after, count, timeout) => {
-      wait_for_message(edit connection, after, timeout, edit has_peer_closed)
-      answer(:timeline(after, count))
+    :waiting_read(start, count, timeout) => {
+      wait_for_message(edit connection, start, timeout, edit has_peer_closed)
+      answer(:timeline(start, count))
     }
   }
 }
@@ -107,11 +107,11 @@ fn answer(query: Query) -> Text {
   store.read_state(database.state(), state => queries.run(state, query))
 }
 
-// Waits until the timeline goes on past `after`. It gives up early if the client hangs up or the
-// server is stopping.
+// Waits until a read from `start` would show a message. It gives up early if the client hangs up or
+// the server is stopping.
 fn wait_for_message(
   edit connection: listener.Connection,
-  after: Position?,
+  start: Start,
   timeout: Duration,
   edit has_peer_closed: Bool,
 ) {
@@ -119,7 +119,7 @@ fn wait_for_message(
   while Clock.monotonic() < deadline and not has_peer_closed and not listener.is_draining() {
     (frontier, has_message) = store.read_state(
       database.state(),
-      state => (state.frontier, not state.read_timeline(after, 1).is_empty()),
+      state => (state.frontier, not state.read_timeline(start, 1).is_empty()),
     )
     if has_message { return }
 
