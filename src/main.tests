@@ -470,6 +470,19 @@ test "a read from a time includes the earliest position that the time can have" 
   })
 }
 
+test "a wait for a time runs its course, though earlier messages are published and trimmed" {
+  with_server(() => {
+    time = each(21, top)
+    expect send("audit", "POSITION audit\nREAD @{time} 9 30000") == "OK start"
+    publish_two()
+    expect send("operator", "TRIM 30") == "OK 30"
+    wait(28s)
+    expect receive("audit") == ""
+    wait(2s)
+    expect receive("audit") == "OK 0\n"
+  })
+}
+
 test "a read from a time is refused only if it asks for a deleted message, swept or not" {
   with_server(() => {
     publish_with_a_tie()
@@ -620,6 +633,23 @@ test "a waiting read that races a trim gets the next message or is refused, and 
     )
     expect replies == "OK active 2 30\nOK 20"
     expect seen == "OK 1\n10:a:1 x" or seen == "ERR trimmed"
+  })
+}
+
+test "reads that wait for different times race a trim, and none skips a message or ends early" {
+  with_server(() => {
+    upload = "JOIN a\nSEND a 1 10 x\nSEND a 2 20 y\nSEND a 3 40 z"
+    expect send("web", upload).ends_with("OK timeline")
+    (seen, replies) = simulate(
+      only: [],
+      () => tasks.all(
+        () => tasks.map([10, 11, 21], time => send("audit-{time}", "READ @{time} 1 5000")),
+        () => send("web", "WATERMARK a 3 30\nTRIM 20\nWATERMARK a 3 50"),
+      ),
+    )
+    expect replies == "OK active 3 30\nOK 20\nOK active 3 50"
+    expect seen[0] == "OK 1\n10:a:1 x" or seen[0] == "ERR trimmed"
+    expect seen[1] == "OK 1\n20:a:2 y" and seen[2] == "OK 1\n40:a:3 z"
   })
 }
 

@@ -31,6 +31,7 @@ type Step =
   | forget(Who)
   | trim(TimeChoice?)  // With none, it's as far as it can go.
   | read(Place?, Count)
+  | read_from(TimeChoice?, Count)  // With none, it's from the highest time.
   | read_late(after: Count, Count)
 
 // The steps of a batch are sent together. A producer that has signed off has little left to do, so
@@ -162,6 +163,14 @@ fn Model.read(self, after: Str, count: Int) -> Exchange {
   Exchange { request, reply: listing(lines) }
 }
 
+// It's the page that there would be with no trimming, unless that has a deleted message.
+fn Model.read_from(self, time: Int, count: Int) -> Exchange {
+  request = "READ @{time} {count}"
+  page = copy @published.filter(event => event.time >= time).first_items(count)
+  if page.any(event => event.time < @horizon) { return Exchange { request, reply: "ERR trimmed" } }
+  Exchange { request, reply: listing(page.map(event => event.line())) }
+}
+
 fn Model.read_late(self, after: Int, count: Int) -> Exchange {
   lines = List.filled_by(@late.size, i => "{i + 1} {@late[i].line()}")
   page = lines[min(after, lines.size)..].first_items(count)
@@ -185,6 +194,8 @@ fn Model.inspection(self) -> List<Exchange> {
     Exchange { request: "HORIZON", reply: "OK {@horizon} {@base()}" },
     @read("start", 999),
     @read(@base(), 999),
+    @read_from(@horizon, 999),
+    @read_from(max(@horizon - 1, 0), 999),
     @read_late(0, 999),
   ]
 }
@@ -254,6 +265,7 @@ fn Model.take_step(edit self, step: Step) -> Exchange? {
     }
     :read(none, count) => @read("start", count)
     :read(some(place), count) => @read(try @position_at(place), count)
+    :read_from(choice, count) => @read_from(choice.map(index => @times[index]) else top, count)
     :read_late(after, count) => @read_late(after, count)
   }
 }
