@@ -45,6 +45,30 @@ proof fn the_store_goes_by_time_first(last: Position) {
   }
 }
 
+// No name is less than "-", which settles a tie that the prover couldn't otherwise compare.
+proof fn nothing_at_a_time_precedes_its_first(position: Position) {
+  claim {
+    bound: store.Prefix<Position> = Position.first_at(position.time)
+    not bound.follows(position)
+  }
+
+  first = Position.first_at(position.time)
+  the_store_compares_positions_as_we_do(position, first)
+  prove position.producer.bytes[0] >= '-'
+  prove first.producer <= position.producer
+  prove first <= position
+}
+
+proof fn the_store_finds_where_a_time_begins(time: MessageTime) {
+  claim every position: Position {
+    bound: store.Prefix<Position> = Position.first_at(time)
+    bound.follows(position) == (position.time < time)
+  } by {
+    the_store_compares_positions_as_we_do(position, Position.first_at(time))
+    nothing_at_a_time_precedes_its_first(position)
+  }
+}
+
 // Whether a read from `start` asks for the message at `position`.
 spec fn is_asked_for(position: Position, start: Start) -> Bool {
   match start {
@@ -113,6 +137,14 @@ pub fn State.read_timeline(self, start: Start, count: Int) -> List<Message> {
     }
   }
 
+  // A read from a time is refused only if a deleted message had that time or a later one.
+  claim if start is :at(time) { fails == (@base is some(deleted) and deleted.time >= time) }
+
+  // Its page has no deleted message, so a consumer can read on from the last line.
+  claim if @is_valid() and start is :at(_) and succeeds {
+    every shown in result { @has_published(shown.position) }
+  }
+
   rows = match start {
     :after(after) => {
       match after {
@@ -125,6 +157,7 @@ pub fn State.read_timeline(self, start: Start, count: Int) -> List<Message> {
     :at(time) => {
       if @base is some(deleted) and time <= deleted.time { fail Rejection.trimmed }
       earliest = MessageTime.of(time) else return []  // No message has the highest time.
+      proof the_store_finds_where_a_time_begins(earliest)
       @log.all().from(Position.first_at(earliest))
     }
   }
