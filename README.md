@@ -25,6 +25,8 @@ There's no sign-in or encryption, so listen only where every client is trusted. 
     READ start 10               OK 2
                                 90:db:1 ann is added
                                 100:web:1 ann logs in
+    READ @95 10                 OK 1
+                                100:web:1 ann logs in
     COMMIT audit 100:web:1      OK
     IDLE db                     OK idle 1 150
     SEND db 2 170 ann is moved  OK late
@@ -50,6 +52,7 @@ A request is a line of UTF-8, with one space between words. Replies come in orde
 | `BLOCKER` | `OK frontier producer watermark` | Names the active producer with the lowest watermark. With none active, it's `OK frontier`. |
 | `PRODUCERS [after]` | lines of `producer status received watermark` | Lists them by name. |
 | `READ after count [wait]` | lines of `position payload` | `after` is a position or `start`. If there's nothing yet, it waits for up to `wait` ms (60,000 at most). |
+| `READ @time count [wait]` | the same | Begins with the first published message at `time` or later. |
 | `LATE after count` | lines of `number position payload` | `after` is a number, or 0 to begin. |
 | `COMMIT consumer position` | `OK` | Saves the last position that a consumer has dealt with. |
 | `POSITION consumer` | `OK position` or `OK start` | Says where it should read on from. |
@@ -61,6 +64,14 @@ A request is a line of UTF-8, with one space between words. Replies come in orde
 A listing is `OK n` and then n lines. It ends at 1,000 lines or about 256 KB of payloads, so ask again until you get `OK 0`.
 
 A rejected request gets `ERR word` and changes nothing. [src/rejection.stet](src/rejection.stet) explains each word but two: `too_long` is for an oversized line, and `unavailable` means that the server is full or its disk failed. Those two and `syntax` close the connection. After `ERR unavailable` or no reply, a write may or may not have been saved, so connect and send it again.
+
+## Reading from a time
+
+`READ @time count [wait]` takes any time that a watermark may have, and no message has to be at exactly that time. If several share the time, the page begins with the first of them in the timeline's order. To go on, read from the last position on the page.
+
+A time that the frontier hasn't reached gets `OK 0`. With `wait`, the read waits until a message at that time or later is published, and earlier ones don't end the wait. `COMMIT` and `LATE` don't take this form.
+
+If a message at that time or later has been trimmed, the read gets `ERR trimmed` rather than skip it. To read all that's left, ask `HORIZON`, and read from the horizon's time.
 
 ## Signing off
 
@@ -76,7 +87,7 @@ While there are active producers and all of them have signed off, every buffered
 
 The horizon moves to the lowest of the given time, the frontier, and the time of the first published message after each consumer's committed position. If that's short of both the given time and the frontier, the reply names the consumer with the earliest committed position, and of several, the first by name. Wait for it or `FORGET` it, and trim again.
 
-**Consumers.** `READ` and `COMMIT` take the base as they would a published position. Any other position that's earlier than the horizon gets `ERR trimmed`, and so does `READ start` once a message has been deleted. A consumer holds trims back only once it has committed. So a new one should ask `HORIZON`, commit the base unless it's `start`, and read on from there.
+**Consumers.** `READ` and `COMMIT` take the base as they would a published position. Any other position that's earlier than the horizon gets `ERR trimmed`, and so does `READ start` once a message has been deleted, and `READ @time` if the base is at that time or later. A consumer holds trims back only once it has committed. So a new one should ask `HORIZON`, commit the base unless it's `start`, and read on from there.
 
 **Producers.** A `SEND` with a used sequence number and a time before the horizon can't be compared with the original, so the server can't tell a retry from a different message. It gets `ERR trimmed` and stores nothing, unless the late queue has a message at that position. If it was a retry, count it as delivered and go on to the next number. If you aren't sure, ask `JOIN` how many messages were received, and give a new message the number after that.
 
@@ -113,8 +124,9 @@ The proofs begin at a parsed request, and end at the stored state or at a page o
 
 **Reading**
 - Positions are ordered by time, then name, then sequence.
-- A page of the timeline has only published messages, in that order. It starts just after the given position, skips nothing, and ends only when it's full or no published message is left. One case is only tested: that the store finds the right place to start among different producers' messages with the same time.
-- A read is refused exactly if its position is neither the base nor that of a published message that hasn't been deleted. So a consumer can always read on from its committed position, and no read begins before the base. †
+- A page of the timeline has only published messages, in that order. It starts just after the given position, or with the first message at the given time or later, and has none that's earlier. It skips nothing, and ends only when it's full or no published message is left. One case is only tested: that in a read from a position, the store finds the right place to start among different producers' messages with the same time.
+- A read from a time is refused exactly if the base is at that time or later. It never shows a deleted message. †
+- A read from a position is refused exactly if its position is neither the base nor that of a published message that hasn't been deleted. So a consumer can always read on from its committed position, and no read begins before the base. †
 
 ## What's checked at run time
 
@@ -128,6 +140,7 @@ The proofs begin at a parsed request, and end at the stored state or at a page o
 - The text of the replies, apart from those to an accepted `SEND`. That includes which `ERR` is given, and that `READ`, `LATE`, `BLOCKER`, `POSITION`, `TRIM` and `HORIZON` ask for and print what's proved above. `PRODUCERS` and `CONSUMERS` have no proof.
 - The limits on a page's lines and bytes, and on the number of producers and consumers.
 - Waiting reads, timeouts and shutdown.
+- That a read from a time is as quick at the end of a long timeline as at its start, which was only measured by hand.
 - That confirmed writes survive crashes and disk faults.
 - That no reply depends on how far sweeping has got, that the space comes back, and that a full disk recovers. The delays during a large trim, and the folder's size under a steady load, were only measured by hand.
 
