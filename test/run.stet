@@ -94,6 +94,16 @@ fn check_timeline(edit client: listener.Connection) {
   check_reply(edit client, "READ {position} 1", "OK 0")
 }
 
+// Each time begins with the first producer's message, wherever it is in the timeline.
+fn check_reads_from_times(edit client: listener.Connection) {
+  for time in 0..messages_each by 25 {
+    check_reply(edit client, "READ @{time} 1", "OK 1")
+    check_line(edit client, "{time}:{name_of(0)}:{sequence_at(time)} {payload_at(time)}")
+  }
+
+  check_reply(edit client, "READ @{messages_each} {top}", "OK 0")
+}
+
 fn check_late_queue(edit client: listener.Connection) {
   var left_in_page = 0
   for time in reverse 0..messages_each {
@@ -219,6 +229,7 @@ fn main() {
   restarted = start_server(port)
   with_client(port, client => {
     check_timeline(edit client)
+    check_reads_from_times(edit client)
     check_late_queue(edit client)
     sign_off_all(edit client)
     check_signed_off_at(edit client, 2 * messages_each)
@@ -235,6 +246,8 @@ fn main() {
   with_client(port, client => {
     check_reply(edit client, "HORIZON", "OK {last + 1} {last}:slow:{last}")
     check_reply(edit client, "READ start 1", "ERR trimmed")
+    check_reply(edit client, "READ @{last} 1", "ERR trimmed")
+    check_reply(edit client, "READ @{last + 1} 1", "OK 0")
     check_late_queue(edit client)
   })
 
