@@ -53,7 +53,6 @@ proof fn nothing_at_a_time_precedes_its_first(position: Position) {
   }
 
   first = Position.first_at(position.time)
-  the_store_compares_positions_as_we_do(position, first)
   prove position.producer.bytes[0] >= '-'
   prove first.producer <= position.producer
   prove first <= position
