@@ -101,36 +101,49 @@ Once a folder has been trimmed, a build from before `TRIM` won't open it.
 
 ## What's proved
 
-The proofs begin at a parsed request, and end at the stored state or at a page of messages. They assume that the store library works as documented, and they're about calls that don't panic. Some hold for data that began as an empty folder, and nothing checks an existing folder against them: that messages are kept once, that a retry gets its first reply, that publishing never lags, that the late queue's numbers lead to every message in it, and those marked † below.
+The proofs are about the code that changes the stored data and builds pages from it. The code that passes it a request and sends back its answer is only tested. They assume that the store library works as documented, and they're about calls that don't panic.
+
+A rule marked † is proved for data that began as an empty folder, and nothing checks an existing folder against it. A *command* is a `JOIN`, `SEND`, `WATERMARK`, `IDLE`, `RESUME` or `COMMIT`. A *sweep* is the background work that clears trimmed messages out of the store.
 
 **Writing**
-- Only four short functions write to the store: for a batch of commands, a `TRIM`, a batch of `FORGET`s, and a *sweep*, which removes deleted messages' rows. That each does just that job is only tested. Below, a command is any request that writes, but for `TRIM` and `FORGET`.
-- A batch's commands run once each and in order.
+- Only four short functions write to the store: one each for commands, `TRIM`, `FORGET` and sweeps. That each does just that job is only tested.
+- Commands that are saved together, as a *batch*, run once each and in order.
 - A command is accepted exactly when the rules above and in NOTES.md allow it. A rejected one changes nothing.
-- No write moves the frontier or the horizon back, edits a stored message, or adds one to the part that's published. None removes a message, but for the timeline's from before the horizon.
-- No command moves the frontier to a time that an active producer hasn't passed, or moves it with none active. It moves only to the watermark of an active producer that hasn't signed off, or to just past a message on the timeline.
-- While any producer is active, no message that they've all passed is left unpublished. Nor does the frontier lag behind their lowest watermark, unless they've all signed off.
+- No write moves the frontier or the horizon back, edits a stored message, or adds one to the part that's published. The only messages ever removed are the timeline's from before the horizon.
+- A confirmed message is stored where its reply says. A new one goes to the late queue exactly if its time is published.
+- A retry of a confirmed `SEND` gets the same reply until its message is deleted. †
+- A producer's sequence number never has two messages, and an unused one has none. Until a trim deletes something, each used one has its message. †
+
+**Publishing**
+- No command moves the frontier to a time that an active producer hasn't passed, or moves it with none active.
+- A command moves it only to the watermark of an active producer that hasn't signed off, or to just past a message on the timeline.
+- While any producer is active, every message that all the active ones have passed is published. The frontier keeps up with their lowest watermark, unless they've all signed off. †
 - The blocker is the active producer with the lowest watermark, and of several, the first by name.
-- A producer's status, count and watermark are recorded as asked, and nothing else changes them. It's never forgotten, and its count and watermark never go down.
-- A confirmed message is stored where its reply says, and a retry gets the same reply until the message is deleted. A new one goes to the late queue exactly if its time is published.
-- Each used sequence number has at most one message, in just one of the log and the late queue, and there are no other messages. Until something is deleted, each has exactly one.
-- An accepted commit is saved, and no other command moves a consumer. A committed position is a published message's or the base, and never moves back. `FORGET` removes just the consumers that it names.
+
+**Producers and consumers**
+- A producer's status, count and watermark are recorded as asked, and no other command changes them. It's never forgotten, and its count and watermark never go down.
+- An accepted commit is saved, and no other command moves a consumer. A committed position never moves back.
+- A committed position is always a published message's or the base. †
+- `FORGET` removes just the consumers that it names, and deletes no message. That it leaves the frontier and the producers alone is only tested.
 
 **Trimming**
-- Only `TRIM` moves the horizon. It goes to the lower of the given time and the frontier, or else the slowest consumer is named, and the horizon has come up to a message after that consumer's position. A trim changes no message, producer or consumer.
+- Only `TRIM` moves the horizon. It goes forward to the lower of the given time and the frontier. It stops short only once it has reached a message that the slowest consumer hasn't committed, and then that consumer is named.
+- A trim edits no message, producer or consumer.
 - A message is deleted only if it's published and earlier than the given time, and the base is the last that was deleted. † That every consumer has committed it is checked on every trim, as below.
 - No `SEND` from before the horizon enters the timeline, so no retry brings a deleted message back. †
-- A sweep removes only rows from before the horizon, and while any are left, the saved state says that one is due. †
+- A sweep clears only messages from before the horizon. While any are left, the saved data says that another sweep is due. †
 
 **Reading**
 - Positions are ordered by time, then name, then sequence.
-- A page of the timeline has only published messages, in that order. It starts just after the given position, or with the first message at the given time or later, and has none that's earlier. It skips nothing, and ends only when it's full or no published message is left. One case is only tested: that in a read from a position, the store finds the right place to start among different producers' messages with the same time.
-- A read from a time is refused exactly if the base is at that time or later. It never shows a deleted message. †
-- A read from a position is refused exactly if its position is neither the base nor that of a published message that hasn't been deleted. So a consumer can always read on from its committed position, and no read begins before the base. †
+- A page of the timeline has only published messages, in that order. It skips none, and ends only when it's full or no published message is left.
+- A read from a time begins with the first published message at that time or later, even in a tie. It's refused exactly if the base is at that time or later.
+- A read from a position begins just after it. Where different producers have messages at that position's time, finding the place among them is only tested.
+- A read from a position is accepted exactly if that's the base, or the position of a published message that hasn't been deleted.
+- A consumer can always read on from its committed position. No read begins before the base, and a read from a time never shows a deleted message. †
 
 ## What's checked at run time
 
-- Each page of the late queue is checked, as it's read, to have the next numbers and not to end early, since a proof can't see into an index on disk. If that fails, the read panics and no page is sent. It's proved that a page which passes skips no message.
+- Each page of the late queue is checked, as it's read, to have the next numbers and not to end early, since a proof can't see into an index on disk. If that fails, the read panics and no page is sent. It's proved that a page which passes skips no message. †
 - Each trim checks that its base is in the range that it asked the store for, and that it isn't past the slowest consumer, since a proof can't follow the store's search among tied messages. If that fails, the trim panics and deletes nothing. It's proved that a trim which passes costs no consumer a message. †
 - Before it saves a write, the store checks again that the frontier, the horizon, the producers and the consumers haven't gone back, and that no stored or published message has changed, or gone unless it's from before the horizon.
 
@@ -139,7 +152,8 @@ The proofs begin at a parsed request, and end at the stored state or at a page o
 - Parsing, gathering pipelined lines into a batch, and sending the replies in order, even to a client that's still writing.
 - The text of the replies, apart from those to an accepted `SEND`. That includes which `ERR` is given, and that `READ`, `LATE`, `BLOCKER`, `POSITION`, `TRIM` and `HORIZON` ask for and print what's proved above. `PRODUCERS` and `CONSUMERS` have no proof.
 - The limits on a page's lines and bytes, and on the number of producers and consumers.
-- Waiting reads, timeouts and shutdown.
+- Waiting reads, including that earlier messages don't end a wait for a time.
+- Timeouts and shutdown.
 - That a read from a time is as quick at the end of a long timeline as at its start, which was only measured by hand.
 - That confirmed writes survive crashes and disk faults.
 - That no reply depends on how far sweeping has got, that the space comes back, and that a full disk recovers. The delays during a large trim, and the folder's size under a steady load, were only measured by hand.
