@@ -4,8 +4,8 @@ import random
 import tasks
 import server/fakes
 import server/scenarios {
-  checkpoint, close, count_files_containing, kill, main_host, power_loss, send_sigterm,
-  set_disk_fault, start, wait, write_bytes,
+  becomes_true, checkpoint, close, count_files_containing, kill, main_host, power_loss,
+  send_sigterm, set_disk_fault, start, wait, write_bytes,
 }
 import ./helpers { top }
 import ./model { Story, TimeChoice }
@@ -713,15 +713,20 @@ test "whatever fails, what was confirmed or read is kept, and a retry stores not
   })
 }
 
-// Sends messages that don't compress, from number `first` on, until one isn't confirmed. Returns
-// that one's number, which is also its time.
+// A payload of 60,000 bytes that doesn't compress well.
+fn noise(seed: Int) -> Text {
+  var rng = random.new(seed)
+  codec.hex(List.filled_by(30_000, _ => u8(rng.below(256))))
+}
+
+// Sends messages from number `first` on, until one isn't confirmed. Returns that one's number,
+// which is also its time.
 fn fill_disk(first: Int) -> Int {
-  var rng = random.new(first), number = first
+  var number = first
   loop {
-    payload = codec.hex(List.filled_by(30_000, _ => u8(rng.below(256))))
     reply = send(
       "filler {first}",
-      "SEND a {number} {number} {payload}\nWATERMARK a {number} {number + 1}",
+      "SEND a {number} {number} {noise(number)}\nWATERMARK a {number} {number + 1}",
     )
     if not reply.starts_with("OK timeline\nOK") {
       expect reply == "ERR unavailable"
@@ -805,5 +810,90 @@ test "whatever fails, a trim happens whole or not at all, and is kept once it's 
     power_loss()
     start([])
     expect send("replay", "SEND a 2 20 second payload\nREAD 20:a:2 9") == "ERR trimmed\nOK 0"
+  })
+}
+
+// ## A disk that stays full
+
+// Sends a's message of that number, which is also its time. Returns false if there's no room.
+fn upload_noise(number: Int) -> Bool {
+  reply = send("a", "SEND a {number} {number} {noise(number)}")
+  if reply == "OK timeline" { return true }
+  expect reply == "ERR unavailable"
+  close("a")
+  false
+}
+
+// Has `a` upload from number `first` on, with a watermark after every 20th message. It retries
+// until nothing has been accepted for a minute, so it takes whatever room the store frees. Returns
+// its count and its watermark.
+fn fill_disk_for_good(first: Int = 1) -> (Int, Int) {
+  main_host().edit_disk(disk => { disk.free_bytes = 20 << 20 })
+  var received = first - 1, watermark = 0, last_accepted = Clock.monotonic()
+  while Clock.monotonic() - last_accepted < 1m {
+    if not upload_noise(received + 1) {
+      wait(2s)
+      continue
+    }
+
+    received += 1
+    last_accepted = Clock.monotonic()
+    if received % 20 == 0 {
+      watermark = received + 1
+      expect send("a", "WATERMARK a {received} {watermark}").ends_with(" {received} {watermark}")
+    }
+  }
+
+  (received, watermark)
+}
+
+test "a silent producer's IDLE publishes a backlog that fills the disk, and the server recovers" {
+  with_server(() => {
+    expect send("setup", "JOIN a\nJOIN b") == "OK active 0 0\nOK active 0 0"
+    (received, watermark) = fill_disk_for_good()
+    expect send("operator", "BLOCKER") == "OK 0 b 0"
+    expect send("operator", "IDLE b") == "OK idle 0 0"
+
+    kill()
+    start([])
+    check_exchanges("after", [
+      ("BLOCKER", "OK {watermark} a {watermark}"),
+      ("READ start 1", "OK 1\n1:a:1 {noise(1)}"),
+      ("TRIM {top}", "OK {watermark}"),
+    ])
+    expect becomes_true(1m, () => upload_noise(received + 1))
+  })
+}
+
+test "after 20,000 watermarks on a full disk, a producer that comes back publishes the backlog" {
+  set_time_limit(120s)
+  with_server(() => {
+    expect send("setup", "JOIN a\nJOIN b") == "OK active 0 0\nOK active 0 0"
+    (received, _) = fill_disk_for_good()
+    for time in received + 1..=received + 20_000 {
+      expect send("a", "WATERMARK a {received} {time}") == "OK active {received} {time}"
+    }
+
+    check_exchanges("b", [
+      ("JOIN b", "OK active 0 0"),
+      ("WATERMARK b 0 {received + 1}", "OK active 0 {received + 1}"),
+    ])
+    for number in 1..=received {
+      expect send("audit", "READ @{number} 1") == "OK 1\n{number}:a:{number} {noise(number)}"
+    }
+
+    expect send("operator", "TRIM {top}") == "OK {received + 1}"
+  })
+}
+
+test "RESUME publishes the backlog that an idle producer has filled the disk with" {
+  with_server(() => {
+    expect send("setup", "JOIN a\nIDLE a") == "OK active 0 0\nOK idle 0 0"
+    (received, watermark) = fill_disk_for_good()
+    check_exchanges("operator", [
+      ("BLOCKER", "OK 0"),
+      ("RESUME a", "OK active {received} {watermark}"),
+      ("TRIM {top}", "OK {watermark}"),
+    ])
   })
 }
