@@ -5,10 +5,10 @@ import tasks
 import server/fakes
 import server/scenarios {
   becomes_true, checkpoint, close, count_files_containing, kill, main_host, power_loss,
-  send_sigterm, set_disk_fault, start, wait, write_bytes,
+  send_sigterm, set_disk_fault, start, wait, write_bytes, write_bytes_until,
 }
 import ./helpers { top }
-import ./model { Story, TimeChoice }
+import ./model { Exchange, Story, TimeChoice }
 
 with scenarios
 
@@ -502,15 +502,29 @@ test "a read from a time is refused only if it asks for a deleted message, swept
 
 type Restart = kill | power_loss | shutdown
 
+// Sends the requests in one write. It waits through any pause in the replies, as when the store has
+// to free its reserve.
+fn check_batch(connection: Str, batch: [Exchange]) {
+  requests = batch.map(exchange => "{exchange.request}\n").join("")
+  expected = batch.map(exchange => "{exchange.reply}\n").join("")
+  replies = write_bytes_until(connection, requests, 10s, got => got.bytes().size >= expected.size)
+  expect replies.bytes().utf8_lossy() == expected
+}
+
+// Has something else fill the disk all at once.
+fn take_free_space() {
+  wait(5s)  // The store sets its reserve aside.
+  main_host().edit_disk(disk => { disk.free_bytes = 0 })
+}
+
 // Unlike the tests in model.tests, this goes through the connection's batches, the store's rules
 // and the tables on disk.
-fn check_story(story: Story, restarts: [Restart?; 3]) {
+fn check_story(story: Story, restarts: [Restart?; 3], full_from: Int? = none) {
   with_server(() => {
     var connection = "first"
-    for i, batch in story.exchanges() {
-      requests = batch.map(exchange => "{exchange.request}\n").join("")
-      replies = write_bytes(connection, requests, 10s).bytes().utf8_lossy()
-      expect replies == batch.map(exchange => "{exchange.reply}\n").join("")
+    for i, batch in story.exchanges(full_from) {
+      if full_from == some(i) { take_free_space() }
+      check_batch(connection, batch)
 
       restart = restarts[i % restarts.size] else continue
       match restart {
@@ -539,6 +553,17 @@ test "the running server agrees with the model when there's a timeline to trim" 
   restarts: [Restart?; 3],
 ) {
   check_story(story.with_a_consumer(times, committed), restarts)
+}
+
+// The disk fills after the first two batches, which make the timeline, or up to three later.
+test "a full disk changes no reply to the requests that need no room" (
+  story: Story,
+  times: [TimeChoice; 6],
+  committed: u8,
+  restarts: [Restart?; 3],
+  later: u8,
+) {
+  check_story(story.with_a_consumer(times, committed), restarts, full_from: 2 + later % 4)
 }
 
 // ## Races
@@ -757,8 +782,7 @@ test "TRIM and FORGET work at the moment that the disk fills, beside a SEND that
   with_server(() => {
     publish_two()
     expect send("audit", "COMMIT audit 10:a:1") == "OK"
-    wait(5s)  // The store sets its reserve aside.
-    main_host().edit_disk(disk => { disk.free_bytes = 0 })
+    take_free_space()
     (request, expected) = each(("TRIM 30", "OK 20 audit"), ("FORGET audit", "OK"))
     (_, reply) = simulate(
       only: [],
@@ -895,5 +919,59 @@ test "RESUME publishes the backlog that an idle producer has filled the disk wit
       ("RESUME a", "OK active {received} {watermark}"),
       ("TRIM {top}", "OK {watermark}"),
     ])
+  })
+}
+
+test "a request that needs no room works as the disk fills, beside a SEND that doesn't fit" {
+  with_server(() => {
+    publish_two()
+    take_free_space()
+    (request, expected) = each(
+      ("IDLE a", "OK idle 2 30"),
+      ("WATERMARK a 2 40", "OK active 2 40"),
+      ("JOIN a\nIDLE a\nRESUME a", "OK active 2 30\nOK idle 2 30\nOK active 2 30"),
+    )
+    replies = simulate(
+      only: [],
+      () => tasks.all(
+        () => send("web", "SEND a 3 40 {"x".repeat(60_000)}"),
+        () => send("operator", request),
+      ),
+    )
+    expect replies == ("ERR unavailable", expected)
+  })
+}
+
+// Sends a request for each name, all in one write.
+fn check_for_all(names: [Text], request: fn(Str) -> Text, reply: Str) {
+  check_batch("operator", names.map(name => Exchange { request: request(name), reply }))
+}
+
+// Some of these make a row or an index larger, and the store takes only so much of that at once.
+test "a full disk takes a long pipeline of the requests that need no room" {
+  with_server(() => {
+    size = each(3, 64)
+    names = List.filled_by(700, i => i.zero_pad(size))
+    check_for_all(names, name => "JOIN {name}", "OK active 0 0")
+    check_for_all(names, name => "IDLE {name}", "OK idle 0 0")
+    publish_two()
+
+    take_free_space()
+    check_for_all(names, name => "RESUME {name}", "OK active 0 0")
+    check_for_all(names, name => "WATERMARK {name} 0 {top}", "OK active 0 {top}")
+    check_for_all(names, name => "JOIN {name}", "OK active 0 {top}")
+    check_for_all(names, name => "IDLE {name}", "OK idle 0 {top}")
+    expect send("web", "SEND a 3 40 x") == "ERR unavailable"
+    expect send("operator", "TRIM 30") == "OK 30"
+  })
+}
+
+test "the requests that need room can't use up the reserve, even behind one that needs none" {
+  with_server(() => {
+    publish_two()
+    take_free_space()
+    expect send("operator", "IDLE a") == "OK idle 2 30"
+    request = each("SEND a 3 40 x", "SEND a 3 5 late", "JOIN b", "COMMIT audit 10:a:1")
+    expect send("client", "{each("", "RESUME a\n")}{request}") == "ERR unavailable"
   })
 }

@@ -270,16 +270,30 @@ fn Model.take_step(edit self, step: Step) -> Exchange? {
   }
 }
 
-// Returns the exchanges of each batch, which end with an inspection.
-pub fn Story.exchanges(self) -> List<List<Exchange>> {
+// Whether a full disk may refuse the step.
+fn Model.needs_room(self, step: Step) -> Bool {
+  match step {
+    :send(_, _, _) | :skip_a_number(_, _) | :retry(_) => true
+    :reuse_for_time(_, _) | :reuse_for_payload(_, _) => true
+    :join(who) => not @sources.has(who.name)
+    :commit(_, _) => true
+    else => false
+  }
+}
+
+// Returns the exchanges of each batch, which end with an inspection. From the batch `full_from` on,
+// the disk is full, so they leave out the steps that need room.
+pub fn Story.exchanges(self, full_from: Int? = none) -> List<List<Exchange>> {
   times = @times.flat_map(time => [Int(time), max(time - 1, 0)]) + [0]
   var model = Model { times: times.sorted() }, batches = List<List<Exchange>>()
   opening: List<Step> = [:join(:b), :join(:a)]
   ending: List<Step> = [:resume(:a), :idle(:b), :idle(:c), :watermark(:a, 12)]
-  for steps in [opening] + @batches + [ending] {
+  for i, steps in [opening] + @batches + [ending] {
+    is_full = full_from is some(first) and i >= first
     var batch = List<Exchange>()
     for step in steps {
       if step is :sign_off(_) and not @has_sign_offs { continue }
+      if is_full and model.needs_room(step) { continue }
       batch.push(model.take_step(step) else continue)
       model.publish()
     }
