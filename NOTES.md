@@ -17,6 +17,7 @@
 11. A deleted message's sequence number stays used, so no retry brings it back.
 12. The horizon never goes back. A trim takes effect whole and at once, and no reply depends on how much of its space has come back.
 13. A read from a time shows only published messages, in the timeline's order, and none that's earlier than that time.
+14. A disk that's too full for `SEND` never stops me publishing, reading and trimming the confirmed messages.
 
 ## Other rules
 - A message at exactly a watermark's time is still allowed, so that time isn't published yet.
@@ -36,7 +37,7 @@
 - A trim that a consumer held back isn't remembered, so the rest waits for another `TRIM`.
 - A position that's earlier than the horizon, and isn't the base, gets `ERR trimmed` whether or not a message was ever there. That comes before `ERR backward` and `ERR quota`.
 - Trimming millions of messages delays no reply by more than a second, and a server that's never trimmed pays nothing for it.
-- If the disk is too full even for `TRIM` or `FORGET`, they're tried again for a few seconds before they get `ERR unavailable`.
+- If the disk is too full even for the requests that work on a full one, they're tried again for a few seconds before they get `ERR unavailable`.
 - Under a steady load that's committed and trimmed, the folder stops growing. While trimmed space is coming back, `SEND`s share that work, and are a little slower.
 - There's room for 100,000 producers and 100,000 consumers, and for as many messages as the disk holds.
 - A connection is closed after five minutes of silence, or if one line takes 30 seconds to arrive. That doesn't make its producer idle.

@@ -4,6 +4,16 @@ import ./producer { Producer }
 import ./protocol { Command }
 import ./state { State }
 
+// Whether a full disk may refuse the batch. The other commands only rewrite rows that are already
+// there, so the store's reserve is enough for any number of them.
+pub fn needs_room(state: State, batch: [Command]) -> Bool {
+  batch.any(command => match command {
+    :send(_) | :commit(_, _) => true
+    :join(name) => not state.producers.has(name)
+    :watermark(_, _, _) | :set_status(_, _) => false
+  })
+}
+
 // If the frontier moved, it didn't pass the watermark of any producer that was active before the
 // batch, and that the batch didn't declare idle.
 spec fn never_overtakes(before: State, after: State, batch: [Command]) -> Bool {

@@ -64,7 +64,11 @@ fn respond(edit connection: listener.Connection, line: [u8], edit has_peer_close
   match protocol.parse(line) {
     :command(command) => {
       batch = read_batch(edit connection, command, as_command)
-      sweeper.keep_pace_with(batch, () => save(batch))
+      if commands.needs_room(database.state(), batch) {
+        sweeper.keep_pace_with(batch, () => save(batch, may_use_reserve: false))
+      } else {
+        save_even_if_full(batch)
+      }
     }
     :trim(time) => retry_while_full(() => trim(time))
     :forget(name) => {
@@ -79,8 +83,25 @@ fn respond(edit connection: listener.Connection, line: [u8], edit has_peer_close
   }
 }
 
-fn save(batch: [Command]) -> Text {
-  database.change(rules.no_caller(), (state, _) => commands.run_all(edit state, batch))
+fn save(batch: [Command], may_use_reserve: Bool) -> Text {
+  database.change(rules.no_caller(), (state, tx) => {
+    if may_use_reserve { tx.allow_when_full() }
+    commands.run_all(edit state, batch)
+  })
+}
+
+// On a full disk, the store lets one change add only a few KB, which a dozen RESUMEs can exceed. So
+// a batch that's refused is saved in halves, down to a single command if need be.
+fn save_even_if_full(batch: [Command]) -> Text {
+  if batch.size <= 1 {
+    return retry_while_full(() => save(batch, may_use_reserve: true))
+  }
+
+  save(batch, may_use_reserve: true) catch e {
+    if not is_refused_as_full(e) { fail e }
+    half = batch.size / 2
+    "{save_even_if_full(batch[..half])}\n{save_even_if_full(batch[half..])}"
+  }
 }
 
 fn trim(time: Time) -> Text {
@@ -100,7 +121,11 @@ fn forget(names: [Name]) -> Text {
 // Just after the disk fills, the store may refuse even a removal until it has freed its reserve.
 // These attempts span a few seconds.
 fn retry_while_full(attempt: fn() -> Text fails error.Error) -> Text {
-  backoff.retry(attempt, e => e.status == 507 and e.had_no_effect(), max_attempts: 7)
+  backoff.retry(attempt, is_refused_as_full, max_attempts: 7)
+}
+
+fn is_refused_as_full(failure: error.Error) -> Bool {
+  failure.status == 507 and failure.had_no_effect()
 }
 
 fn answer(query: Query) -> Text {
