@@ -922,6 +922,20 @@ test "RESUME publishes the backlog that an idle producer has filled the disk wit
   })
 }
 
+test "a slow consumer can commit on a full disk, and so let a trim go on" {
+  with_server(() => {
+    setup = "JOIN a\nSEND a 1 1 x\nWATERMARK a 1 2\nCOMMIT audit 1:a:1\nTRIM {top}"
+    expect send("setup", setup).ends_with("\nOK\nOK 2")
+    _ = fill_disk_for_good(first: 2)
+    check_exchanges("audit", [
+      ("TRIM {top}", "OK 2 audit"),
+      ("COMMIT audit 100:a:100", "OK"),
+      ("TRIM {top}", "OK 101 audit"),
+      ("READ 100:a:100 1", "OK 1\n101:a:101 {noise(101)}"),
+    ])
+  })
+}
+
 test "a request that needs no room works as the disk fills, beside a SEND that doesn't fit" {
   with_server(() => {
     publish_two()
