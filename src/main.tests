@@ -561,9 +561,11 @@ test "a full disk changes no reply to the requests that need no room" (
   times: [TimeChoice; 6],
   committed: u8,
   restarts: [Restart?; 3],
+  commits: [u8; 3],
   later: u8,
 ) {
-  check_story(story.with_a_consumer(times, committed), restarts, full_from: 2 + later % 4)
+  full_story = story.with_commits(commits).with_a_consumer(times, committed)
+  check_story(full_story, restarts, full_from: 2 + later % 4)
 }
 
 // ## Races
@@ -939,8 +941,11 @@ test "a slow consumer can commit on a full disk, and so let a trim go on" {
 test "a request that needs no room works as the disk fills, beside a SEND that doesn't fit" {
   with_server(() => {
     publish_two()
+    expect send("audit", "COMMIT audit 10:a:1") == "OK"
     take_free_space()
     (request, expected) = each(
+      ("COMMIT audit 20:a:2", "OK"),
+      ("COMMIT audit 20:a:2\nWATERMARK a 2 40", "OK\nOK active 2 40"),
       ("IDLE a", "OK idle 2 30"),
       ("WATERMARK a 2 40", "OK active 2 40"),
       ("JOIN a\nIDLE a\nRESUME a", "OK active 2 30\nOK idle 2 30\nOK active 2 30"),
@@ -969,14 +974,18 @@ test "a full disk takes a long pipeline of the requests that need no room" {
     check_for_all(names, name => "JOIN {name}", "OK active 0 0")
     check_for_all(names, name => "IDLE {name}", "OK idle 0 0")
     publish_two()
+    longest = "z".repeat(64)
+    _ = send("setup", "JOIN {longest}\nSEND {longest} 1 30 x\nIDLE {longest}\nWATERMARK a 2 31")
+    check_for_all(names, name => "COMMIT {name} 10:a:1", "OK")
 
     take_free_space()
+    check_for_all(names, name => "COMMIT {name} 30:{longest}:1", "OK")
     check_for_all(names, name => "RESUME {name}", "OK active 0 0")
     check_for_all(names, name => "WATERMARK {name} 0 {top}", "OK active 0 {top}")
     check_for_all(names, name => "JOIN {name}", "OK active 0 {top}")
     check_for_all(names, name => "IDLE {name}", "OK idle 0 {top}")
     expect send("web", "SEND a 3 40 x") == "ERR unavailable"
-    expect send("operator", "TRIM 30") == "OK 30"
+    expect send("operator", "TRIM 31") == "OK 31"
   })
 }
 

@@ -276,7 +276,7 @@ fn Model.needs_room(self, step: Step) -> Bool {
     :send(_, _, _) | :skip_a_number(_, _) | :retry(_) => true
     :reuse_for_time(_, _) | :reuse_for_payload(_, _) => true
     :join(who) => not @sources.has(who.name)
-    :commit(_, _) => true
+    :commit(who, _) => not @commits.has(who.name)
     else => false
   }
 }
@@ -344,6 +344,15 @@ pub fn Story.with_a_consumer(self, times: [TimeChoice; 6], committed: u8) -> Sto
   rest: List<Step> = [:watermark(:a, 9), :watermark(:b, 9), :commit(:c, :published(committed))]
   ending: List<Step> = [:trim(none), :forget(:c), :trim(none), :retry(committed)]
   Story { ..self, batches: [sends + rest] + @batches + ending.map(step => [step]) }
+}
+
+// Few stories move that consumer on by themselves, so these end each batch by trying to.
+pub fn Story.with_commits(self, choices: [u8; 3]) -> Story {
+  batches = List.filled_by(@batches.size, i => {
+    @batches[i] + [Step.commit(:c, :published(choices[i % choices.size]))]
+  })
+
+  Story { ..self, batches }
 }
 
 test "the server agrees with the model when there's a timeline to trim" (
