@@ -8,8 +8,9 @@ import ./state { State }
 // there, so the store's reserve is enough for any number of them.
 pub fn needs_room(state: State, batch: [Command]) -> Bool {
   batch.any(command => match command {
-    :send(_) | :commit(_, _) => true
+    :send(_) => true
     :join(name) => not state.producers.has(name)
+    :commit(name, _) => not state.consumers.has(name)
     :watermark(_, _, _) | :set_status(_, _) => false
   })
 }
