@@ -393,6 +393,55 @@ test "a deleted payload leaves the files within seconds, though the server is ki
   })
 }
 
+fn commit_the_start_of_an_empty_timeline() {
+  check_exchanges("setup", [
+    ("COMMIT new start", "OK"),
+    ("CONSUMERS", "OK 1\nnew start"),
+    ("POSITION new", "OK start"),
+    ("JOIN a", "OK active 0 0"),
+    ("WATERMARK a 0 5", "OK active 0 5"),
+    ("TRIM {top}", "OK 5"),
+    ("SEND a 1 10 p", "OK timeline"),
+    ("SEND a 2 20 q", "OK timeline"),
+    ("WATERMARK a 2 30", "OK active 2 30"),
+    ("COMMIT audit 10:a:1", "OK"),
+  ])
+}
+
+fn hold_the_first_message() {
+  check_exchanges("after", [
+    ("TRIM {top}", "OK 10 new"),
+    ("HORIZON", "OK 10 start"),
+    ("READ start 10", "OK 2\n10:a:1 p\n20:a:2 q"),
+    ("COMMIT audit start", "ERR backward"),
+    ("COMMIT new start", "OK"),
+    ("COMMIT extra start", "OK"),
+    ("TRIM {top}", "OK 10 extra"),
+  ])
+}
+
+fn let_the_first_message_go() {
+  check_exchanges("after", [
+    ("FORGET extra", "OK"),
+    ("COMMIT new 20:a:2", "OK"),
+    ("TRIM {top}", "OK 20 audit"),
+    ("HORIZON", "OK 20 10:a:1"),
+    ("COMMIT extra start", "ERR trimmed"),
+    ("COMMIT audit start", "ERR trimmed"),
+    ("CONSUMERS", "OK 2\naudit 10:a:1\nnew 20:a:2"),
+  ])
+}
+
+test "a new consumer protects the first messages by committing start, while that's the base" {
+  with_server(() => {
+    commit_the_start_of_an_empty_timeline()
+    kill()
+    start([])
+    hold_the_first_message()
+    let_the_first_message_go()
+  })
+}
+
 // ## Reading from a time
 
 fn publish_with_a_tie() {
