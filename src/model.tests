@@ -12,8 +12,8 @@ type SweepSize = Int where 0 <= it <= 3
 // A step picks one of its story's 13 times, so they often tie, however large they are.
 pub type TimeChoice = Int where 0 <= it <= 12
 
-// Picks a position: a published message's, the base, any stored message's, or a made-up one.
-type Place = published(u8) | base | stored(u8) | made_up(Who, TimeChoice)
+// Picks a position: start, a published message's, the base, any stored message's, or a made-up one.
+type Place = start | published(u8) | base | stored(u8) | made_up(Who, TimeChoice)
 
 type Step =
   | send(Who, TimeChoice, Payload)
@@ -30,7 +30,7 @@ type Step =
   | commit(Who, Place)
   | forget(Who)
   | trim(TimeChoice?)  // With none, it's as far as it can go.
-  | read(Place?, Count)
+  | read(Place, Count)
   | read_from(TimeChoice?, Count)  // With none, it's from the highest time.
   | read_late(after: Count, Count)
 
@@ -61,7 +61,7 @@ type Model {
   published: List<Event> = [],  // This includes those that are deleted.
   horizon: Int = 0,
   late: List<Event> = [],
-  commits: Map<Text, Int> = Map(),  // Each consumer's index in `published`.
+  commits: Map<Text, Int> = Map(),  // Each consumer's index in `published`, or -1 for start.
 }
 
 // ## What the server should do
@@ -121,7 +121,15 @@ fn Model.publish(edit self) {
 }
 
 fn Model.index_of(self, position: Str) -> Int? {
-  @published.find_where(event => event.position() == position)
+  if position == "start" {
+    -1
+  } else {
+    @published.find_where(event => event.position() == position)
+  }
+}
+
+fn Model.position_of(self, index: Int) -> Text {
+  if index == -1 { "start" } else { @published[index].position() }
 }
 
 fn Model.base(self) -> Text {
@@ -157,8 +165,7 @@ fn listing(lines: [Text]) -> Text { "OK {lines.size}{lines.map(line => "\n{line}
 fn Model.read(self, after: Str, count: Int) -> Exchange {
   request = "READ {after} {count}"
   if @is_trimmed(after) { return Exchange { request, reply: "ERR trimmed" } }
-  last = if after == "start" { some(-1) } else { @index_of(after) }
-  first = (last else return Exchange { request, reply: "ERR unpublished" }) + 1
+  first = (@index_of(after) else return Exchange { request, reply: "ERR unpublished" }) + 1
   lines = @published[first..].first_items(count).map(event => event.line())
   Exchange { request, reply: listing(lines) }
 }
@@ -182,11 +189,11 @@ fn Model.inspection(self) -> List<Exchange> {
   blocker = @promises().first().map(((promised, name)) => " {name} {promised}") else ""
   producers = @sources.map((name, source) => "{name} {source.line()}").sorted()
   positions = Who.all.map(who => {
-    position = @commits.get(who.name).map(index => @published[index].position()) else "start"
+    position = @position_of(@commits.get(who.name) else -1)
     Exchange { request: "POSITION {who.name}", reply: "OK {position}" }
   })
 
-  consumers = @commits.map((name, index) => "{name} {@published[index].position()}").sorted()
+  consumers = @commits.map((name, index) => "{name} {@position_of(index)}").sorted()
   positions + [
     Exchange { request: "CONSUMERS", reply: listing(consumers) },
     Exchange { request: "BLOCKER", reply: "OK {@passed}{blocker}" },
@@ -214,8 +221,9 @@ fn Model.next_event(self, who: Who, time: TimeChoice) -> Event {
 
 fn Model.position_at(self, place: Place) -> Text? {
   event = try match place {
+    :start => return "start"
+    :base => return @base()
     :published(choice) => pick(@published, choice)
-    :base => @published.last_where(event => event.time < @horizon)
     :stored(choice) => pick(@stored(), choice)
     :made_up(who, time) => some(Event { time: @times[time], name: who.name, number: 1 })
   }
@@ -263,8 +271,7 @@ fn Model.take_step(edit self, step: Step) -> Exchange? {
       time = choice.map(index => @times[index]) else top
       Exchange { request: "TRIM {time}", reply: @trim(time) }
     }
-    :read(none, count) => @read("start", count)
-    :read(some(place), count) => @read(try @position_at(place), count)
+    :read(place, count) => @read(try @position_at(place), count)
     :read_from(choice, count) => @read_from(choice.map(index => @times[index]) else top, count)
     :read_late(after, count) => @read_late(after, count)
   }
@@ -362,4 +369,17 @@ test "the server agrees with the model when there's a timeline to trim" (
   rows_per_sweep: SweepSize,
 ) {
   check(story.with_a_consumer(times, committed), rows_per_sweep)
+}
+
+// Whenever `b` arrives, it commits the base. The stories' trims have to leave it all that follows.
+test "the server agrees with the model when a new consumer commits the base" (
+  story: Story,
+  times: [TimeChoice; 6],
+  committed: u8,
+  arrival: u8,
+  rows_per_sweep: SweepSize,
+) {
+  var batches = story.with_a_consumer(times, committed).batches
+  batches.insert(arrival % batches.size, [:forget(:b), :commit(:b, :base)])
+  check(Story { ..story, batches }, rows_per_sweep)
 }
