@@ -100,6 +100,8 @@ fn save_even_if_full(batch: [Command]) -> Text {
   save(batch, may_use_reserve: true) catch e {
     if not is_refused_as_full(e) { fail e }
     half = batch.size / 2
+
+    // allow(may-not-terminate): each half is shorter, so 1,000 commands go ten calls deep.
     "{save_even_if_full(batch[..half])}\n{save_even_if_full(batch[half..])}"
   }
 }
