@@ -18,6 +18,7 @@
 12. The horizon never goes back. A trim takes effect whole and at once, and no reply depends on how much of its space has come back.
 13. A read from a time shows only published messages, in the timeline's order, and none that's earlier than that time.
 14. A disk that's too full for `SEND` never stops me publishing, reading and trimming the confirmed messages, or a known consumer committing them.
+15. No message is deleted while a consumer's committed position is `start`.
 
 ## Other rules
 - A message at exactly a watermark's time is still allowed, so that time isn't published yet.

@@ -2,7 +2,7 @@
 import ./message { Name, Position }
 import ./producer { Producer }
 import ./protocol { Command }
-import ./state { State }
+import ./state { Consumer, State }
 
 // Whether a full disk may refuse the batch. The other commands only rewrite rows that are already
 // there, so the store's reserve is enough for any number of them.
@@ -73,7 +73,7 @@ spec fn is_acceptable(state: State, command: Command) -> Bool {
     }
     :watermark(name, sent, _) => state.producers.row(name) is some(known) and sent <= known.received
     :set_status(name, _) => state.producers.row(name) is not none
-    :commit(name, position) => state.may_commit(name, position)
+    :commit(name, place) => state.may_commit(name, place)
   }
 }
 
@@ -128,10 +128,10 @@ fn run(edit state: State, command: Command) -> Text {
   // A confirmed commit is saved, and nothing else moves a consumer.
   claim if succeeds {
     every name: Name {
-      if command is :commit(consumer, position) and consumer == name {
-        state.position_of(name) == some(position)
+      if command is :commit(consumer, place) and consumer == name {
+        state.consumers.row(name) == some(Consumer { committed: place })
       } else {
-        state.position_of(name) == (old state).position_of(name)
+        state.consumers.row(name) == (old state).consumers.row(name)
       }
     }
   }
@@ -141,8 +141,8 @@ fn run(edit state: State, command: Command) -> Text {
     :send(message) => "OK {state.receive(message).name}"
     :watermark(name, sent, time) => "OK {state.promise(name, sent, time).summary()}"
     :set_status(name, status) => "OK {state.set_status(name, status).summary()}"
-    :commit(name, position) => {
-      state.commit(name, position)
+    :commit(name, place) => {
+      state.commit(name, place)
       "OK"
     }
   }

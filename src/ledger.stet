@@ -93,6 +93,6 @@ spec fn State.base_ends_what_is_deleted(self) -> Bool {
 
 spec fn State.consumers_have_places(self) -> Bool {
   every name: Name {
-    if @position_of(name) is some(committed) { @has_place(committed) }
+    if @consumers.row(name) is some(consumer) { @has_place(consumer.committed) }
   }
 }

@@ -697,6 +697,23 @@ test "a first commit that races a trim either holds it back or is refused" {
   })
 }
 
+test "a commit of start that races a trim either keeps every message or is refused" {
+  with_server(() => {
+    publish_two()
+    replies = simulate(
+      only: [],
+      () => tasks.all(() => send("audit", "COMMIT audit start"), () => send("operator", "TRIM 30")),
+    )
+
+    first = send("audit", "READ start 1")
+    if replies.0 == "OK" {
+      expect replies.1 == "OK 10 audit" and first == "OK 1\n10:a:1 first payload"
+    } else {
+      expect replies == ("ERR trimmed", "OK 30") and first == "ERR trimmed"
+    }
+  })
+}
+
 test "a waiting read that races a trim gets the next message or is refused, and skips nothing" {
   with_server(() => {
     expect send("web", "JOIN a\nSEND a 1 10 x\nSEND a 2 20 y").ends_with("OK timeline")
@@ -1025,7 +1042,8 @@ test "a full disk takes a long pipeline of the requests that need no room" {
     publish_two()
     longest = "z".repeat(64)
     _ = send("setup", "JOIN {longest}\nSEND {longest} 1 30 x\nIDLE {longest}\nWATERMARK a 2 31")
-    check_for_all(names, name => "COMMIT {name} 10:a:1", "OK")
+    first = each("start", "10:a:1")
+    check_for_all(names, name => "COMMIT {name} {first}", "OK")
 
     take_free_space()
     check_for_all(names, name => "COMMIT {name} 30:{longest}:1", "OK")
@@ -1043,7 +1061,13 @@ test "the requests that need room can't use up the reserve, even behind one that
     publish_two()
     take_free_space()
     expect send("operator", "IDLE a") == "OK idle 2 30"
-    request = each("SEND a 3 40 x", "SEND a 3 5 late", "JOIN b", "COMMIT audit 10:a:1")
+    request = each(
+      "SEND a 3 40 x",
+      "SEND a 3 5 late",
+      "JOIN b",
+      "COMMIT audit 10:a:1",
+      "COMMIT audit start",
+    )
     expect send("client", "{each("", "RESUME a\n")}{request}") == "ERR unavailable"
   })
 }

@@ -43,6 +43,13 @@ pub fn Position.first_at(time: MessageTime) -> Position {
 
 pub fn Position.text(self) -> Text { "{@time}:{@producer}:{@sequence}" }
 
+// Compares two places in the timeline. None is the start, which comes before every message.
+pub fn is_earlier(place: Position?, other: Position?) -> Bool {
+  later = other else return false
+  position = place else return true
+  position < later
+}
+
 // Where a read begins: just after a position, at the very start if there's none, or at a time.
 pub type Start = after(Position?) | at(Time)
 

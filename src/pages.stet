@@ -9,8 +9,8 @@ spec fn State.has_published(self, position: Position) -> Bool {
   @horizon <= position.time < @frontier and @log.row(position) is not none
 }
 
-spec fn State.has_place(self, position: Position) -> Bool {
-  @has_published(position) or @base == some(position)
+spec fn State.has_place(self, place: Position?) -> Bool {
+  place == @base or (place is some(position) and @has_published(position))
 }
 
 // Whether `position` comes later than `after`, as the store compares its saved keys.
@@ -123,9 +123,9 @@ pub fn State.read_timeline(self, start: Start, count: Int) -> List<Message> {
   }
 
   // So it can always read on from its committed position, and never reads across a deleted message.
-  claim if @is_valid() and start is :after(after) and after is not none {
+  claim if @is_valid() and start is :after(after) {
     every name: Name {
-      if @position_of(name) == after { succeeds }
+      if @has_committed(name, after) { succeeds }
     }
   }
 
@@ -146,11 +146,7 @@ pub fn State.read_timeline(self, start: Start, count: Int) -> List<Message> {
 
   rows = match start {
     :after(after) => {
-      match after {
-        some(position) => @check_place(position)
-        none => if @base is not none { fail Rejection.trimmed }
-      }
-
+      @check_place(after)
       @log.all().after(after)
     }
     :at(time) => {

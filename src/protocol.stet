@@ -20,7 +20,7 @@ pub type Command =
   | send(Message)
   | watermark(producer: Name, sent: Int, time: Time)
   | set_status(producer: Name, status: Status)
-  | commit(consumer: Name, position: Position)
+  | commit(consumer: Name, place: Position?)
 
 pub type Query =
   | blocker
@@ -45,7 +45,7 @@ pub fn parse(line: [u8]) -> Request {
       :command(:watermark(parse_name(name), parse_number(sent), parse_time(time)))
     ["IDLE", name] => :command(:set_status(parse_name(name), :idle))
     ["RESUME", name] => :command(:set_status(parse_name(name), :active))
-    ["COMMIT", name, position] => :command(:commit(parse_name(name), parse_position(position)))
+    ["COMMIT", name, place] => :command(:commit(parse_name(name), parse_place(place)))
     ["TRIM", time] => :trim(parse_time(time))
     ["HORIZON"] => :query(:horizon)
     ["FORGET", name] => :forget(parse_name(name))
@@ -81,7 +81,11 @@ fn first_word(text: Str) -> (Str, Str) {
 
 fn parse_start(word: Str) -> Start {
   if word.strip_prefix("@") is some(time) { return :at(parse_time(time)) }
-  if word == "start" { :after(none) } else { :after(parse_position(word)) }
+  :after(parse_place(word))
+}
+
+fn parse_place(word: Str) -> Position? {
+  if word == "start" { none } else { parse_position(word) }
 }
 
 fn parse_position(word: Str) -> Position {

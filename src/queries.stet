@@ -11,7 +11,7 @@ pub fn run(state: State, query: Query) -> Text {
     :horizon => "OK {state.horizon} {text_or_start(state.base)}"
     :consumers(after) => {
       page = state.consumers.all().after(after).limit(max_page_lines)
-      listing(page.map(row => "{row.key()} {row.value().committed.text()}"))
+      listing(page.map(row => "{row.key()} {text_or_start(row.value().committed)}"))
     }
     :blocker => {
       (name, slowest) = state.blocker() else return "OK {state.frontier}"

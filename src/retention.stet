@@ -13,7 +13,8 @@ pub fn forget_all(edit state: State, names: [Name]) -> Text {
   // Just those consumers are forgotten, and that deletes no message by itself.
   claim state.horizon == (old state).horizon and state.base == (old state).base
   claim every name: Name {
-    state.position_of(name) == if names.has(name) { none } else { (old state).position_of(name) }
+    state.consumers.row(name)
+      == if names.has(name) { none } else { (old state).consumers.row(name) }
   }
 
   for name in names { state.forget(name) }

@@ -3,7 +3,7 @@ part ledger, pages, trimming
 
 import server/saved_state
 import server/store
-import ./message { Message, MessageTime, Name, Payload, Position, Start, Time }
+import ./message { Message, MessageTime, Name, Payload, Position, Start, Time, is_earlier }
 import ./producer { Destination, Producer, Status }
 import ./rejection { Rejection }
 
@@ -30,7 +30,8 @@ pub ProducerIndexes is store.Indexes<Name, Producer> {
 
 pub type Producers = store.Table<Name, Producer, store.InMemory, ProducerIndexes>
 
-pub data Consumer { committed: Position }
+// One that has committed `start` has no position yet, but still holds trims back.
+pub data Consumer { committed: Position? }
 
 pub type State {
   pub readonly producers: Producers = store.Table(max_rows: max_producers),
@@ -104,7 +105,10 @@ pub State is saved_state.Stored {
 
     commits_advance = after.consumers.all_changes(before.consumers, (_, old_row, new_row) => {
       consumer = new_row else return true  // It has been forgotten.
-      if old_row is some(previous) and consumer.committed < previous.committed { return false }
+      if old_row is some(previous) and is_earlier(consumer.committed, previous.committed) {
+        return false
+      }
+
       after.is_place(consumer.committed)
     })
 
@@ -147,7 +151,7 @@ pub spec fn State.follows(self, before: State) -> Bool {
       or (@consumers.row(name) is some(consumer)
         and @has_place(consumer.committed)
         and if before.consumers.row(name) is some(previous) {
-          previous.committed <= consumer.committed
+          not is_earlier(consumer.committed, previous.committed)
         })
   }
 
@@ -370,44 +374,53 @@ fn State.confirm_again(self, message: Message) -> Destination {
   }
 }
 
-// A consumer's place is a published message that hasn't been deleted, or the base.
-fn State.is_place(self, position: Position) -> Bool {
-  @base == some(position) or (@horizon <= position.time < @frontier and @log.has(position))
+// A consumer's place is a published message that hasn't been deleted, or the base. That's none, or
+// the start, until a message is deleted.
+fn State.is_place(self, place: Position?) -> Bool {
+  if place == @base { return true }
+  place is some(position) and @horizon <= position.time < @frontier and @log.has(position)
 }
 
-fn State.check_place(self, position: Position) {
-  if @is_place(position) { return }
-  if position.time < @horizon { fail Rejection.trimmed }
-  fail Rejection.unpublished
+fn State.check_place(self, place: Position?) {
+  if @is_place(place) { return }
+  if place is some(position) and position.time >= @horizon { fail Rejection.unpublished }
+  fail Rejection.trimmed
 }
 
 // ## Consumers
 
-pub spec fn State.position_of(self, name: Name) -> Position? { @consumers.row(name)?.committed }
+// Whether that's the consumer's committed position now.
+spec fn State.has_committed(self, name: Name, place: Position?) -> Bool {
+  @consumers.row(name) is some(consumer) and consumer.committed == place
+}
 
 // A commit is of a published message or the base. It doesn't go back, and a new consumer's needs
 // room.
-pub spec fn State.may_commit(self, name: Name, position: Position) -> Bool {
-  @has_place(position) and match @position_of(name) {
-    some(previous) => previous <= position
+pub spec fn State.may_commit(self, name: Name, place: Position?) -> Bool {
+  @has_place(place) and match @consumers.row(name) {
+    some(consumer) => match consumer.committed {
+      some(previous) => place is some(position) and previous <= position
+      none => true
+    }
     none => @consumers.count_in(:all) < @consumers.max_rows
   }
 }
 
+// Where the consumer should read on from, which is the start if it has never committed.
 pub fn State.committed(self, name: Name) -> Position? {
-  claim result == @position_of(name)
+  claim if @consumers.row(name) is none { result is none } else { @has_committed(name, result) }
 
   @consumers.get(name)?.committed
 }
 
-pub fn State.commit(edit self, name: Name, position: Position) {
-  @check_place(position)
-  match @committed(name) {
-    some(previous) => if position < previous { fail Rejection.backward }
+pub fn State.commit(edit self, name: Name, place: Position?) {
+  @check_place(place)
+  match @consumers.get(name) {
+    some(known) => if is_earlier(place, known.committed) { fail Rejection.backward }
     none => if @consumers.size() >= @consumers.max_rows { fail Rejection.quota }
   }
 
-  @consumers.put(name, Consumer { committed: position })
+  @consumers.put(name, Consumer { committed: place })
 }
 
 pub fn State.forget(edit self, name: Name) { @consumers.remove(name) }

@@ -31,6 +31,18 @@ test "only a new consumer counts against the quota" {
   state.commit("audit", at(5))
 }
 
+test "a consumer at the start counts against the quota, and a trimmed start is refused first" {
+  var state = State { consumers: store.Table(max_rows: 1) }
+  state.commit("audit", none)
+  expect state.commit("billing", none) fails Rejection.quota
+  state.commit("audit", none)
+
+  publish_one(edit state)
+  state.commit("audit", at(5))
+  _ = state.trim(10)
+  expect state.commit("billing", none) fails Rejection.trimmed
+}
+
 test "a consumer that's forgotten leaves room for another" {
   var state = State { consumers: store.Table(max_rows: 1) }
   publish_one(edit state)
@@ -137,4 +149,14 @@ test "a consumer can be forgotten, but can't move back or leave the timeline" {
   expect not is_allowed(state => state.consumers.put("audit", Consumer { committed: at(2) }))
   expect not is_allowed(state => state.consumers.put("audit", Consumer { committed: at(6) }))
   expect is_allowed(state => state.consumers.remove("audit"))
+}
+
+test "a consumer can begin at the start while that's the base, but can't go back to it" {
+  at_start = Consumer { committed: none }
+  expect is_allowed(state => state.consumers.put("billing", at_start))
+  expect not is_allowed(state => state.consumers.put("audit", at_start))
+  expect not is_allowed(state => {
+    _ = state.trim(3)
+    state.consumers.put("billing", at_start)
+  })
 }

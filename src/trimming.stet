@@ -5,15 +5,17 @@ part of state
 
 spec fn State.all_have_committed(self, position: Position) -> Bool {
   every name: Name {
-    if @position_of(name) is some(committed) { position <= committed }
+    if @consumers.row(name) is some(consumer) {
+      consumer.committed is some(committed) and position <= committed
+    }
   }
 }
 
 // `name` has the earliest committed position, and of several, it's the first by name.
 spec fn State.is_slowest(self, name: Name) -> Bool {
-  committed = @position_of(name) else return false
-  @all_have_committed(committed) and every other: Name {
-    if @position_of(other) == some(committed) { name <= other }
+  Consumer { committed } = @consumers.row(name) else return false
+  (if committed is some(position) { @all_have_committed(position) }) and every other: Name {
+    if @has_committed(other, committed) { name <= other }
   }
 }
 
@@ -36,7 +38,7 @@ pub fn State.trim(edit self, time: Time) -> Name? {
   claim if result is some(name) {
     @is_slowest(name) and old @horizon <= @horizon < min(time, @frontier) and any needed: Position {
       @log.row(needed) is not none
-        and comes_after(needed, @position_of(name))
+        and comes_after(needed, @consumers.row(name)?.committed)
         and needed.time <= @horizon
     }
   }
@@ -49,6 +51,13 @@ pub fn State.trim(edit self, time: Time) -> Name? {
           and position.time < time
           and @all_have_committed(position)
       }
+    }
+  }
+
+  // While a consumer is at the start, no message is deleted at all.
+  claim if any name: Name { @has_committed(name, none) } {
+    @base == old @base and every position: Position {
+      if (old self).has_published(position) { @has_published(position) }
     }
   }
 
@@ -65,7 +74,10 @@ pub fn State.trim(edit self, time: Time) -> Name? {
   @delete_before(min(goal, @next_in_log(committed)?.time else goal))
 
   // A proof can't follow the store's search among tied messages, so the claims rest on this.
-  if @base is some(last) and last > committed { panic("a trim passed a consumer") }
+  if committed is some(position) and @base is some(last) and last > position {
+    panic("a trim passed a consumer")
+  }
+
   if @horizon < goal { name } else { none }
 }
 
@@ -106,38 +118,43 @@ fn State.last_kept_before(self, time: Time) -> Position? {
 
 // Returns the consumer with the earliest committed position, and of several, the first by name. An
 // index would find it sooner, but every commit would pay for that.
-fn State.slowest_consumer(self) -> (Name, Position)? {
+fn State.slowest_consumer(self) -> (Name, Position?)? {
   claim match result {
-    some((name, committed)) => @position_of(name) == some(committed) and @is_slowest(name)
-    none => every name: Name { @position_of(name) is none }
+    some((name, committed)) => @has_committed(name, committed) and @is_slowest(name)
+    none => every name: Name { @consumers.row(name) is none }
   }
 
-  var slowest: (Name, Position)? = none
+  var slowest: (Name, Position?)? = none
   for row in @consumers.all() {
     // It's the slowest of the rows so far, which come before the rest by name.
-    invariant if slowest is some((name, earliest)) { @position_of(name) == some(earliest) }
+    invariant if slowest is some((name, earliest)) { @has_committed(name, earliest) }
     invariant every other: Name {
       if _rest.rows_left().get(other) is not none {
         if slowest is some((name, _)) { name < other }
-      } else if @position_of(other) is some(position) {
+      } else if @consumers.row(other) is some(consumer) {
         slowest is some((name, earliest))
-          and earliest <= position
-          and (earliest != position or name <= other)
+          and not is_earlier(consumer.committed, earliest)
+          and (earliest != consumer.committed or name <= other)
       }
     }
 
     committed = row.value().committed
-    if slowest is some((_, earliest)) and earliest <= committed { continue }
+    if slowest is some((_, earliest)) and not is_earlier(committed, earliest) { continue }
     slowest = (row.key(), committed)
   }
 
   slowest
 }
 
-fn State.next_in_log(self, position: Position) -> Position? {
-  claim if result is some(next) { @log.row(next) is not none and comes_after(next, position) }
+fn State.next_in_log(self, place: Position?) -> Position? {
+  claim if result is some(next) { @log.row(next) is not none and comes_after(next, place) }
+  claim if place is none {
+    every position: Position {
+      if @log.row(position) is not none { result is some(first) and first.time <= position.time }
+    }
+  }
 
-  @log.all().after(position).limit(1).keys().first()
+  @log.all().after(place).limit(1).keys().first()
 }
 
 // How much work it is to sweep a message. Its row costs about as much as a kilobyte of payload.
