@@ -171,6 +171,10 @@ fn send_noise(edit client: listener.Connection) {
 fn trim_all(edit client: listener.Connection, frontier: Int) {
   first = "0:{name_of(0)}:{sequence_at(0)}"
   names = List.filled_by(consumer_count, name_of)
+  check_all(edit client, names.map(name => "COMMIT {name} start\n"), "OK")
+  check_reply(edit client, "COMMIT extra start", "ERR quota")
+  check_reply(edit client, "TRIM {top}", "OK 0 {names[0]}")
+
   check_all(edit client, names.map(name => "COMMIT {name} {first}\n"), "OK")
   check_reply(edit client, "COMMIT extra {first}", "ERR quota")
   check_reply(edit client, "CONSUMERS", "OK 1000")
