@@ -61,6 +61,8 @@ A request is a line of UTF-8, with one space between words. Replies come in orde
 | `TRIM time` | `OK horizon [consumer]` | Deletes the timeline's messages from before `time`, as far as the consumers allow. |
 | `HORIZON` | `OK horizon base` | Says how far the timeline has been trimmed. |
 
+**A producer should keep its name when it restarts,** and ask `JOIN` where it left off. There's room for 100,000 producers' names in the timeline's whole life, and none is ever given back. After that a new one gets `ERR quota`, even if all the others are idle.
+
 A listing is `OK n` and then n lines. It ends at 1,000 lines or about 256 KB of payloads, so ask again until you get `OK 0`.
 
 A rejected request gets `ERR word` and changes nothing. [src/rejection.stet](src/rejection.stet) explains each word but two: `too_long` is for an oversized line, and `unavailable` means that the server is full or its disk failed. Those two and `syntax` close the connection. After `ERR unavailable` or no reply, a write may or may not have been saved, so connect and send it again.
@@ -80,6 +82,8 @@ A producer that has no more to send *signs off* with the highest watermark, 9223
 While there are active producers and all of them have signed off, every buffered message is published, whoever sent it. The frontier goes to one more than the time of the timeline's last message, unless it's already later or the timeline is empty. So a producer that joins or resumes can carry on from there. If an idle producer gets a message into the timeline meanwhile, that's published at once, and its next one is late unless it has a later time.
 
 **Every other watermark is trusted, however far ahead, and can't be taken back.** So check the unit. If a producer promises nanoseconds where the rest use milliseconds, the frontier goes there for good as soon as the rest are idle or have signed off. From then on, no message that's dated in milliseconds can reach the timeline.
+
+**So is every message's time.** Once all the active producers have signed off, a single message that's dated in nanoseconds takes the frontier past every millisecond, also for good. The server can't tell that from a true time, so check the unit before you send.
 
 ## Trimming
 

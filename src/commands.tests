@@ -220,6 +220,13 @@ test "every watermark but the highest is trusted, however far ahead it is" {
   expect send(edit state, "READ start 10") == "OK 1\n{top - 1}:a:1 x"
 }
 
+test "once all have signed off, a message's time is trusted too, however far ahead it is" {
+  var state =
+    state_after(["JOIN b", "SEND b 1 1800000000000000000 x", "WATERMARK b 1 {top}", "JOIN c"])
+  expect send(edit state, "SEND c 1 1800000000000 y") == "OK late"
+  expect send(edit state, "BLOCKER") == "OK 1800000000000000001 c 0"
+}
+
 test "late messages are listed as they arrived, and stay out of the timeline" {
   var state = state_with_idle_db()
   for line in ["SEND db 1 40 x", "SEND db 2 20 y"] { expect send(edit state, line) == "OK late" }

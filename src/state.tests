@@ -14,6 +14,13 @@ test "only a new producer counts against the quota" {
   expect state.join("a") == Producer {}
 }
 
+test "an idle producer still counts against the quota" {
+  var state = State { producers: store.Table(max_rows: 1) }
+  _ = state.join("a")
+  _ = state.set_status("a", :idle)
+  expect state.join("b") fails Rejection.quota
+}
+
 fn at(time: message.MessageTime) -> Position { Position { time, producer: "a", sequence: 1 } }
 
 // Publishes a message at time 5, and takes the frontier to 10.
