@@ -1,7 +1,7 @@
 # Notes
 
 ## Open questions
-- What should `READ @time` give if a message at that time or later has been trimmed? The ticket doesn't mention trimming, and beginning at the first message that's left would break rule 10. So it gets `ERR trimmed`, exactly if `time` is the base's time or earlier. A time between the base and the horizon is answered, since nothing is missing from its page.
+- Does rule 14 have to hold on a disk of under 500 MB with tens of thousands of consumers? The store sizes its reserve for the rows as they were when the disk filled. If 50,000 or more positions then each grow by 60 bytes, as from `start` to a producer with the longest name, about 200,000 commits or more can use it up, and only a larger disk helps. README.md asks for 500 MB, where 100,000 such consumers made 1.6 million commits and the server recovered.
 
 ## Rules that must always hold
 1. The timeline never goes backward, and what I've read from it is the same on every replay. Only a replay of deleted messages is refused.
@@ -36,9 +36,9 @@
 - A waiting read is answered early if the server is stopping or the client closes its sending side.
 - Only a consumer that has committed holds a trim back. One that has only read doesn't.
 - A trim that a consumer held back isn't remembered, so the rest waits for another `TRIM`.
-- A position that's earlier than the horizon, and isn't the base, gets `ERR trimmed` whether or not a message was ever there. That comes before `ERR backward` and `ERR quota`.
+- A position that's earlier than the horizon, and isn't the base, gets `ERR trimmed` whether or not a message was ever there. That comes before `ERR backward` and `ERR quota`, as it does for `start` once a message has been deleted.
 - Trimming millions of messages delays no reply by more than a second, and a server that's never trimmed pays nothing for it.
 - If the disk is too full even for the requests that work on a full one, they're tried again for a few seconds before they get `ERR unavailable`.
 - Under a steady load that's committed and trimmed, the folder stops growing. While trimmed space is coming back, `SEND`s share that work, and are a little slower.
-- There's room for 100,000 producers and 100,000 consumers, and for as many messages as the disk holds.
+- There's room for 100,000 producers and 100,000 consumers, counting those at `start`, and for as many messages as the disk holds.
 - A connection is closed after five minutes of silence, or if one line takes 30 seconds to arrive. That doesn't make its producer idle.

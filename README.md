@@ -54,7 +54,7 @@ A request is a line of UTF-8, with one space between words. Replies come in orde
 | `READ after count [wait]` | lines of `position payload` | `after` is a position or `start`. If there's nothing yet, it waits for up to `wait` ms (60,000 at most). |
 | `READ @time count [wait]` | the same | Begins with the first published message at `time` or later. |
 | `LATE after count` | lines of `number position payload` | `after` is a number, or 0 to begin. |
-| `COMMIT consumer position` | `OK` | Saves the last position that a consumer has dealt with. |
+| `COMMIT consumer position` | `OK` | Saves the last position that a consumer has dealt with, or `start` if nothing has been deleted. |
 | `POSITION consumer` | `OK position` or `OK start` | Says where it should read on from. |
 | `CONSUMERS [after]` | lines of `consumer position` | Lists those that have committed, by name. |
 | `FORGET consumer` | `OK` | Makes it as if the consumer had never committed. |
@@ -91,7 +91,9 @@ While there are active producers and all of them have signed off, every buffered
 
 The horizon moves to the lowest of the given time, the frontier, and the time of the first published message after each consumer's committed position. If that's short of both the given time and the frontier, the reply names the consumer with the earliest committed position, and of several, the first by name. Wait for it or `FORGET` it, and trim again.
 
-**Consumers.** `READ` and `COMMIT` take the base as they would a published position. Any other position that's earlier than the horizon gets `ERR trimmed`, and so does `READ start` once a message has been deleted, and `READ @time` if the base is at that time or later. A consumer holds trims back only once it has committed. So a new one should ask `HORIZON`, commit the base unless it's `start`, and read on from there.
+**Consumers.** `READ` and `COMMIT` take the base as they would a published position. Any other position that's earlier than the horizon gets `ERR trimmed`, and so does `start` once a message has been deleted, and `READ @time` if the base is at that time or later. A consumer holds trims back only once it has committed. So a new one should ask `HORIZON`, commit the base, and read on from there.
+
+While `start` is the base, it's committed like any other position, even on an empty timeline. It's earlier than every message's, so it holds the horizon at the first published message's time, and a consumer that has committed a message gets `ERR backward` for it. `POSITION` gives `OK start` for a consumer that has never committed too, but `CONSUMERS` doesn't list that one.
 
 **Producers.** A `SEND` with a used sequence number and a time before the horizon can't be compared with the original, so the server can't tell a retry from a different message. It gets `ERR trimmed` and stores nothing, unless the late queue has a message at that position. If it was a retry, count it as delivered and go on to the next number. If you aren't sure, ask `JOIN` how many messages were received, and give a new message the number after that.
 
@@ -99,9 +101,20 @@ The late queue isn't trimmed, and still takes messages from before the horizon.
 
 **The disk.** A trim takes effect at once. Its space comes back in the background, with no further request, and a restart carries that on. Deleted payloads linger in the folder's files until then, which is a few seconds plus about ten for each million messages or gigabyte. That takes longer while the server is busy, stopped or unable to write. If trims come so often that it never catches up, the store still erases each payload within a day of removing its row. Backups and freed disk blocks aren't wiped.
 
-`TRIM` and `FORGET` work when the disk is too full for `SEND`, because the store holds up to 350 MB of it in reserve. Send them on a connection of their own, since a write that's refused closes its connection. The store lets go of the reserve when the disk fills, so don't let another program take that space.
+Once a folder has been trimmed, a build from before `TRIM` won't open it. Once `start` has been committed, a build from before that was allowed may not either.
 
-Once a folder has been trimmed, a build from before `TRIM` won't open it.
+## Recovering from a full disk
+
+A full disk gives `ERR unavailable` to a `SEND`, a new producer's `JOIN`, a new consumer's first `COMMIT`, and maybe to whatever is pipelined with one of those. Every other request still works, because the store holds up to 350 MB of the disk in reserve. So take these steps on a connection of their own:
+
+1. **Publish the backlog.** Ask `BLOCKER`, and have that producer send a `WATERMARK`, or declare it `IDLE`. Repeat until the frontier is far enough on. If no producer is active, `RESUME` one. A watermark can count only the messages that `JOIN` says were received, and mustn't pass the time of one that's still to be sent.
+2. **Let the consumers read and `COMMIT`.**
+3. **`TRIM`.** If the reply names a consumer, wait for it or `FORGET` it, and trim again.
+4. **Send again.** `SEND` works once enough of the space has come back, usually within seconds.
+
+**Late messages take space for good.** They can fill the disk too, and no trim deletes them, so only a larger disk cures that.
+
+The store lets go of the reserve when the disk fills, so don't let another program take that space. The reserve is about a tenth of the data, so give the server at least 500 MB if it has tens of thousands of consumers. On a smaller disk, if their positions get much longer while it's full, a few hundred thousand commits can use the reserve up.
 
 ## What's proved
 
@@ -127,13 +140,14 @@ A rule marked † is proved for data that began as an empty folder, and nothing 
 **Producers and consumers**
 - A producer's status, count and watermark are recorded as asked, and no other command changes them. It's never forgotten, and its count and watermark never go down.
 - An accepted commit is saved, and no other command moves a consumer. A committed position never moves back.
-- A committed position is always a published message's or the base. †
+- A committed position is always a published message's or the base, which may be `start`. †
 - `FORGET` removes just the consumers that it names, and deletes no message. That it leaves the frontier and the producers alone is only tested.
 
 **Trimming**
 - Only `TRIM` moves the horizon. It goes forward to the lower of the given time and the frontier. It stops short only once it has reached a message that the slowest consumer hasn't committed, and then that consumer is named.
 - A trim edits no message, producer or consumer.
-- A message is deleted only if it's published and earlier than the given time, and the base is the last that was deleted. † That every consumer has committed it is checked on every trim, as below.
+- A message is deleted only if it's published and earlier than the given time, and the base is the last that was deleted. † That it's no later than any message that a consumer has committed is checked on every trim, as below.
+- No trim deletes a message while a consumer's committed position is `start`.
 - No `SEND` from before the horizon enters the timeline, so no retry brings a deleted message back. †
 - A sweep clears only messages from before the horizon. While any are left, the saved data says that another sweep is due. †
 
@@ -148,7 +162,7 @@ A rule marked † is proved for data that began as an empty folder, and nothing 
 ## What's checked at run time
 
 - Each page of the late queue is checked, as it's read, to have the next numbers and not to end early, since a proof can't see into an index on disk. If that fails, the read panics and no page is sent. It's proved that a page which passes skips no message. †
-- Each trim checks that its base is in the range that it asked the store for, and that it isn't past the slowest consumer, since a proof can't follow the store's search among tied messages. If that fails, the trim panics and deletes nothing. It's proved that a trim which passes costs no consumer a message. †
+- Each trim checks that its base is in the range that it asked the store for, and that it isn't past the slowest consumer's message, since a proof can't follow the store's search among tied messages. If that fails, the trim panics and deletes nothing. It's proved that a trim which passes costs no consumer a message. †
 - Before it saves a write, the store checks again that the frontier, the horizon, the producers and the consumers haven't gone back, and that no stored or published message has changed, or gone unless it's from before the horizon.
 
 ## What's only tested
@@ -160,9 +174,10 @@ A rule marked † is proved for data that began as an empty folder, and nothing 
 - Timeouts and shutdown.
 - That a read from a time is as quick at the end of a long timeline as at its start, which was only measured by hand.
 - That confirmed writes survive crashes and disk faults.
-- That no reply depends on how far sweeping has got, that the space comes back, and that a full disk recovers. The delays during a large trim, and the folder's size under a steady load, were only measured by hand.
+- That no reply depends on how far sweeping has got, and that the space comes back. The delays during a large trim, and the folder's size under a steady load, were only measured by hand.
+- Which requests work on a full disk, that a batch which is too large for it is saved in pieces and in order, and that the server recovers. How long the reserve lasts with 100,000 producers and consumers was only measured by hand.
 
-The tests compare every command and query with a slow model, alone and in batches, and on the running server across kills and power cuts. They also simulate races and disk faults, and load the built program.
+The tests compare every command and query with a slow model, alone and in batches, and on the running server across kills, power cuts and a full disk. They also simulate races and disk faults, and load the built program.
 
 ## The code
 

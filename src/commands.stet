@@ -5,7 +5,7 @@ import ./protocol { Command }
 import ./state { Consumer, State }
 
 // Whether a full disk may refuse the batch. The other commands only rewrite rows that are already
-// there, so the store's reserve is enough for any number of them.
+// there, so they may use the store's reserve.
 pub fn needs_room(state: State, batch: [Command]) -> Bool {
   batch.any(command => match command {
     :send(_) => true

@@ -1,5 +1,5 @@
 // The requests that let data go, and their replies. They never share a change with a command, so
-// they can be saved when there's no room for one.
+// they can be saved when there's no room for a SEND.
 import ./message { Name, Time }
 import ./state { State }
 
