@@ -1,24 +1,16 @@
 # Notes
 
-## Open questions
-- Does rule 14 have to hold on a disk of under 500 MB with tens of thousands of consumers? The store sizes its reserve for the rows as they were when the disk filled. If 50,000 or more positions then each grow by 60 bytes, as from `start` to a producer with the longest name, about 200,000 commits or more can use it up, and only a larger disk helps. README.md asks for 500 MB, where 100,000 such consumers made 1.6 million commits and the server recovered.
-
 ## Rules that must always hold
-1. The timeline never goes backward, and what I've read from it is the same on every replay. Only a replay of deleted messages is refused.
-2. Messages are in order of time. Ties go by producer's name and then by sequence number, whichever arrived first.
-3. While any producer is active, a message is published as soon as every active producer has passed its time, and never before.
-4. A message that the server confirmed is kept exactly once, through retries and crashes, until it's trimmed. Reading page by page shows it once, in the late queue or when it's published.
+1. The timeline never goes backward, and what I've read from it is the same on every replay. A read never skips a message. It gives just what it would have given with no trimming, or is refused because it asks for a part that has been trimmed.
+2. Every read of the timeline shows only published messages, from where I asked it to begin, in order of time. Ties go by producer's name and then by sequence number, whichever arrived first.
+3. While any producer is active, a message is published as soon as every active producer has passed its time, and never before. If they've all signed off, the frontier moves no further than just past the timeline's last message.
+4. A message that the server confirmed is kept exactly once, through retries and crashes, until it's trimmed, and then no retry brings it back. Reading page by page shows it once, in the late queue or when it's published.
 5. An idle producer's message goes to the late queue if its time has been published, and only then.
-6. My committed position is always a published one or the base, and never moves back. It lasts until I'm forgotten.
-7. A producer is never forgotten, and its count of messages and its watermark never go down.
-8. While all active producers have signed off, the frontier moves no further than just past the timeline's last message.
-9. A message is deleted only if it's published, is earlier than a time given to `TRIM`, and every consumer has committed it or a later one.
-10. A read gives just what it would have given with no trimming, or is refused. It never skips a message, and I can always read on from my committed position.
-11. A deleted message's sequence number stays used, so no retry brings it back.
-12. The horizon never goes back. A trim takes effect whole and at once, and no reply depends on how much of its space has come back.
-13. A read from a time shows only published messages, in the timeline's order, and none that's earlier than that time.
-14. A disk that's too full for `SEND` never stops me publishing, reading and trimming the confirmed messages, or a known consumer committing them.
-15. No message is deleted while a consumer's committed position is `start`.
+6. My committed position is always a published one or the base, so I can always read on from it. It never moves back, and lasts until I'm forgotten.
+7. A producer is never forgotten, and its count of messages and its watermark never go down. So a deleted message's sequence number stays used.
+8. A message is deleted only if it's published, is earlier than a time given to `TRIM`, and every consumer has committed it or a later one. So none is deleted while a consumer's committed position is `start`.
+9. The horizon never goes back. A trim takes effect whole and at once, and no reply depends on how much of its space has come back.
+10. A disk that's too full for `SEND` never stops me publishing, reading and trimming the confirmed messages, or a known consumer committing them. This holds within the limit on small disks that README.md gives.
 
 ## Other rules
 - A message at exactly a watermark's time is still allowed, so that time isn't published yet.
