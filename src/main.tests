@@ -8,18 +8,12 @@ import server/scenarios {
   send_sigterm, set_disk_fault, start, wait, write_bytes, write_bytes_until,
 }
 import ./helpers { top }
-import ./model { Exchange, Story, TimeChoice }
+import ./model { Story, TimeChoice }
+import ./scenes/harness {
+  check_exchanges, is_closed, publish_two, publish_with_a_tie, receive, send, with_server,
+}
 
 with scenarios
-
-fn with_server(scenario: fn()) {
-  scenarios.run(main, settings: ["--listen", "127.0.0.1:8090"], scenario)
-}
-
-// Sends lines on the named connection, which stays open. Returns the replies, or "" if none came.
-fn send(connection: Str, lines: Str) -> Text {
-  write_bytes(connection, "{lines}\n", 10s).bytes().utf8_lossy().trim_end()
-}
 
 test "after a power failure, JOIN tells a producer where it left off" {
   with_server(() => {
@@ -57,17 +51,19 @@ test "a shutdown doesn't wait for a silent client" {
 
 test "pipelined requests are answered in order, around those that are rejected" {
   with_server(() => {
-    exchanges = [
-      ("JOIN web", "OK active 0 0"),
-      ("SEND web 1 10 x", "OK timeline"),
-      ("SEND web 3 10 z", "ERR gap"),
-      ("SEND web 2 -1 y", "ERR invalid"),
-      ("WATERMARK web 1 11", "OK active 1 11"),
-      ("READ start 9", "OK 1\n10:web:1 x"),
-      ("COMMIT audit 10:web:1", "OK"),
-    ]
-    requests = exchanges.map(exchange => exchange.0).join(each("\n", "\r\n"))
-    expect send("client", requests) == exchanges.map(exchange => exchange.1).join("\n")
+    check_exchanges(
+      "client",
+      exchanges: [
+        ("JOIN web", "OK active 0 0"),
+        ("SEND web 1 10 x", "OK timeline"),
+        ("SEND web 3 10 z", "ERR gap"),
+        ("SEND web 2 -1 y", "ERR invalid"),
+        ("WATERMARK web 1 11", "OK active 1 11"),
+        ("READ start 9", "OK 1\n10:web:1 x"),
+        ("COMMIT audit 10:web:1", "OK"),
+      ],
+      line_end: each("\n", "\r\n"),
+    )
   })
 }
 
@@ -106,11 +102,6 @@ test "a line that's too long closes the connection" {
     expect reply.is_closed()
   })
 }
-
-// Returns what arrives on the named connection within a tenth of a second.
-fn receive(connection: Str) -> Text { write_bytes(connection, "", 100ms).bytes().utf8_lossy() }
-
-fn is_closed(connection: Str) -> Bool { write_bytes(connection, "", 100ms).is_closed() }
 
 test "a connection is closed after five minutes of silence, and its producer stays active" {
   with_server(() => {
@@ -228,18 +219,6 @@ test "the timeline goes on after an outage, though the only other producer had s
 
 // ## Trimming
 
-// Sends the requests in one write.
-fn check_exchanges(connection: Str, exchanges: [(Str, Str)]) {
-  requests = exchanges.map(exchange => exchange.0).join("\n")
-  expect send(connection, requests) == exchanges.map(exchange => exchange.1).join("\n")
-}
-
-// Publishes messages at the times 10 and 20, and takes the frontier to 30.
-fn publish_two() {
-  upload = "JOIN a\nSEND a 1 10 first payload\nSEND a 2 20 second payload\nWATERMARK a 2 30"
-  expect send("setup", upload).ends_with("OK active 2 30")
-}
-
 test "a consumer that's forgotten can begin again from an earlier position, in the same write" {
   with_server(() => {
     publish_two()
@@ -267,16 +246,6 @@ test "pipelined FORGETs share a write to a slow disk" {
     expect send("setup", List.filled_by(50, i => "FORGET {i}").join("\n")).count("OK") == 50
     expect send("setup", "CONSUMERS") == "OK 0"
   })
-}
-
-fn upload_for_trimming() {
-  upload = [
-    "JOIN a\nJOIN b",
-    "SEND a 1 10 p\nSEND a 2 20 q\nSEND b 1 20 r\nSEND a 3 30 s\nSEND b 2 60 t",
-    "WATERMARK a 3 50\nWATERMARK b 2 50",
-    "COMMIT audit 20:a:2\nCOMMIT billing 30:a:3",
-  ]
-  expect send("setup", upload.join("\n")).count("OK") == 11
 }
 
 fn trim_up_to_a_tie() {
@@ -355,7 +324,8 @@ fn trim_the_last_message() {
 
 test "a timeline is trimmed as far as its consumers allow, until nothing is left" {
   with_server(() => {
-    upload_for_trimming()
+    publish_with_a_tie()
+    expect send("setup", "COMMIT audit 20:a:2\nCOMMIT billing 30:a:3") == "OK\nOK"
     trim_up_to_a_tie()
     trim_past_the_tie()
     forget_the_slow_consumers()
@@ -443,15 +413,6 @@ test "a new consumer protects the first messages by committing start, while that
 }
 
 // ## Reading from a time
-
-fn publish_with_a_tie() {
-  upload = [
-    "JOIN a\nJOIN b",
-    "SEND b 1 20 r\nSEND a 1 10 p\nSEND a 2 20 q\nSEND a 3 30 s\nSEND b 2 60 t",
-    "WATERMARK a 3 50\nWATERMARK b 2 50",
-  ]
-  expect send("setup", upload.join("\n")).count("OK") == 9
-}
 
 fn read_around_the_tie() {
   check_exchanges("audit", [
@@ -551,15 +512,6 @@ test "a read from a time is refused only if it asks for a deleted message, swept
 
 type Restart = kill | power_loss | shutdown
 
-// Sends the requests in one write. It waits through any pause in the replies, as when the store has
-// to free its reserve.
-fn check_batch(connection: Str, batch: [Exchange]) {
-  requests = batch.map(exchange => "{exchange.request}\n").join("")
-  expected = batch.map(exchange => "{exchange.reply}\n").join("")
-  replies = write_bytes_until(connection, requests, 10s, got => got.bytes().size >= expected.size)
-  expect replies.bytes().utf8_lossy() == expected
-}
-
 // Has something else fill the disk all at once.
 fn take_free_space() {
   wait(5s)  // The store sets its reserve aside.
@@ -573,7 +525,7 @@ fn check_story(story: Story, restarts: [Restart?; 3], full_from: Int? = none) {
     var connection = "first"
     for i, batch in story.exchanges(full_from) {
       if full_from == some(i) { take_free_space() }
-      check_batch(connection, batch)
+      check_exchanges(connection, batch.map(it => (it.request, it.reply)), may_pause: true)
 
       restart = restarts[i % restarts.size] else continue
       match restart {
@@ -1029,7 +981,7 @@ test "a request that needs no room works as the disk fills, beside a SEND that d
 
 // Sends a request for each name, all in one write.
 fn check_for_all(names: [Text], request: fn(Str) -> Text, reply: Str) {
-  check_batch("operator", names.map(name => Exchange { request: request(name), reply }))
+  check_exchanges("operator", names.map(name => (request(name), "{reply}")), may_pause: true)
 }
 
 // Some of these make a row or an index larger, and the store takes only so much of that at once.
