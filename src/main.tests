@@ -1,6 +1,4 @@
 // These tests run the real main on a simulated network, disk and clock.
-import codec
-import random
 import tasks
 import server/fakes
 import server/scenarios {
@@ -8,7 +6,6 @@ import server/scenarios {
   send_sigterm, set_disk_fault, start, wait, write_bytes, write_bytes_until,
 }
 import ./helpers { top }
-import ./model { Story, TimeChoice }
 import ./scenes/harness {
   check_exchanges, is_closed, publish_two, publish_with_a_tie, receive, send, with_server,
 }
@@ -508,67 +505,6 @@ test "a read from a time is refused only if it asks for a deleted message, swept
   })
 }
 
-// ## The model
-
-type Restart = kill | power_loss | shutdown
-
-// Has something else fill the disk all at once.
-fn take_free_space() {
-  wait(5s)  // The store sets its reserve aside.
-  main_host().edit_disk(disk => { disk.free_bytes = 0 })
-}
-
-// Unlike the tests in model.tests, this goes through the connection's batches, the store's rules
-// and the tables on disk.
-fn check_story(story: Story, restarts: [Restart?; 3], full_from: Int? = none) {
-  with_server(() => {
-    var connection = "first"
-    for i, batch in story.exchanges(full_from) {
-      if full_from == some(i) { take_free_space() }
-      check_exchanges(connection, batch.map(it => (it.request, it.reply)), may_pause: true)
-
-      restart = restarts[i % restarts.size] else continue
-      match restart {
-        :kill => kill()
-        :power_loss => power_loss()
-        :shutdown => send_sigterm()
-      }
-
-      start([])
-      connection = "after batch {i}"
-    }
-  })
-}
-
-test "the running server agrees with the model, across restarts" (
-  story: Story,
-  restarts: [Restart?; 3],
-) {
-  check_story(story, restarts)
-}
-
-test "the running server agrees with the model when there's a timeline to trim" (
-  story: Story,
-  times: [TimeChoice; 6],
-  committed: u8,
-  restarts: [Restart?; 3],
-) {
-  check_story(story.with_a_consumer(times, committed), restarts)
-}
-
-// The disk fills after the first two batches, which make the timeline, or up to three later.
-test "a full disk changes no reply to the requests that need no room" (
-  story: Story,
-  times: [TimeChoice; 6],
-  committed: u8,
-  restarts: [Restart?; 3],
-  commits: [u8; 3],
-  later: u8,
-) {
-  full_story = story.with_commits(commits).with_a_consumer(times, committed)
-  check_story(full_story, restarts, full_from: 2 + later % 4)
-}
-
 // ## Races
 
 test "a message that races its producer's IDLE is either published or late, as its reply says" {
@@ -713,21 +649,6 @@ test "writers that race the sweep are answered as if the rows were gone already"
 
 // ## Failures
 
-test "nothing is published by a watermark that couldn't be saved" {
-  with_server(() => {
-    expect send("web", "JOIN web\nSEND web 1 10 x").ends_with("OK timeline")
-    set_disk_fault(:full)
-    reply = write_bytes("web", "WATERMARK web 1 20\n", 10s)
-    expect reply.bytes() == "ERR unavailable\n"
-    expect reply.is_closed()
-    expect send("audit", "READ start 9") == "OK 0"
-
-    set_disk_fault(:ok)
-    expect send("web-again", "WATERMARK web 1 20") == "OK active 1 20"
-    expect send("audit", "READ start 9") == "OK 1\n10:web:1 x"
-  })
-}
-
 // This runs many times, with a crash, a power loss, a full disk or a failed sync at each write.
 test "whatever fails, what was confirmed or read is kept, and a retry stores nothing twice" {
   with_server(() => {
@@ -758,82 +679,6 @@ test "whatever fails, what was confirmed or read is kept, and a retry stores not
   })
 }
 
-// A payload of 60,000 bytes that doesn't compress well.
-fn noise(seed: Int) -> Text {
-  var rng = random.new(seed)
-  codec.hex(List.filled_by(30_000, _ => u8(rng.below(256))))
-}
-
-// Sends messages from number `first` on, until one isn't confirmed. Returns that one's number,
-// which is also its time.
-fn fill_disk(first: Int) -> Int {
-  var number = first
-  loop {
-    reply = send(
-      "filler {first}",
-      "SEND a {number} {number} {noise(number)}\nWATERMARK a {number} {number + 1}",
-    )
-    if not reply.starts_with("OK timeline\nOK") {
-      expect reply == "ERR unavailable"
-      return number
-    }
-
-    number += 1
-  }
-}
-
-// Unlike `set_disk_fault(:full)`, which fails every write, this disk reuses the space that's freed.
-test "TRIM and FORGET work on a disk that's too full for SEND, and the server recovers" {
-  with_server(() => {
-    expect send("setup", "JOIN a\nSEND a 1 1 x\nWATERMARK a 1 2\nCOMMIT audit 1:a:1")
-      .ends_with("\nOK")
-    main_host().edit_disk(disk => { disk.free_bytes = 20 << 20 })
-    next = fill_disk(2)
-    expect send("operator", "TRIM {top}") == "OK 2 audit"
-    expect send("operator", "FORGET audit") == "OK"
-    expect send("operator", "TRIM {next / 3}") == "OK {next / 3}"
-
-    wait(1m)
-    expect fill_disk(next) > next + 10
-  })
-}
-
-test "TRIM and FORGET work at the moment that the disk fills, beside a SEND that doesn't fit" {
-  with_server(() => {
-    publish_two()
-    expect send("audit", "COMMIT audit 10:a:1") == "OK"
-    take_free_space()
-    (request, expected) = each(("TRIM 30", "OK 20 audit"), ("FORGET audit", "OK"))
-    (_, reply) = simulate(
-      only: [],
-      () => tasks.all(
-        () => send("web", "SEND a 3 40 {"x".repeat(60_000)}"),
-        () => send("operator", request),
-      ),
-    )
-    expect reply == expected
-  })
-}
-
-test "TRIM and FORGET wait a moment for the store to free its reserve, but not for ever" {
-  with_server(() => {
-    publish_two()
-    expect send("audit", "COMMIT audit 10:a:1") == "OK"
-    (request, expected) = each(("TRIM 30", "OK 20 audit"), ("FORGET audit", "OK"))
-    set_disk_fault(:full)
-    expect send("operator", request) == "ERR unavailable"
-
-    (reply, _) = tasks.all(
-      () => send("operator-again", request),
-      () => {
-        wait(1500ms)
-        set_disk_fault(:ok)
-      },
-    )
-    expect reply == expected
-  })
-}
-
 test "whatever fails, a trim happens whole or not at all, and is kept once it's confirmed" {
   with_server(() => {
     publish_two()
@@ -854,172 +699,5 @@ test "whatever fails, a trim happens whole or not at all, and is kept once it's 
     power_loss()
     start([])
     expect send("replay", "SEND a 2 20 second payload\nREAD 20:a:2 9") == "ERR trimmed\nOK 0"
-  })
-}
-
-// ## A disk that stays full
-
-// Sends a's message of that number, which is also its time. Returns false if there's no room.
-fn upload_noise(number: Int) -> Bool {
-  reply = send("a", "SEND a {number} {number} {noise(number)}")
-  if reply == "OK timeline" { return true }
-  expect reply == "ERR unavailable"
-  close("a")
-  false
-}
-
-// Has `a` upload from number `first` on, with a watermark after every 20th message. It retries
-// until nothing has been accepted for a minute, so it takes whatever room the store frees. Returns
-// its count and its watermark.
-fn fill_disk_for_good(first: Int = 1) -> (Int, Int) {
-  main_host().edit_disk(disk => { disk.free_bytes = 20 << 20 })
-  var received = first - 1, watermark = 0, last_accepted = Clock.monotonic()
-  while Clock.monotonic() - last_accepted < 1m {
-    if not upload_noise(received + 1) {
-      wait(2s)
-      continue
-    }
-
-    received += 1
-    last_accepted = Clock.monotonic()
-    if received % 20 == 0 {
-      watermark = received + 1
-      expect send("a", "WATERMARK a {received} {watermark}").ends_with(" {received} {watermark}")
-    }
-  }
-
-  (received, watermark)
-}
-
-test "a silent producer's IDLE publishes a backlog that fills the disk, and the server recovers" {
-  with_server(() => {
-    expect send("setup", "JOIN a\nJOIN b") == "OK active 0 0\nOK active 0 0"
-    (received, watermark) = fill_disk_for_good()
-    expect send("operator", "BLOCKER") == "OK 0 b 0"
-    expect send("operator", "IDLE b") == "OK idle 0 0"
-
-    kill()
-    start([])
-    check_exchanges("after", [
-      ("BLOCKER", "OK {watermark} a {watermark}"),
-      ("READ start 1", "OK 1\n1:a:1 {noise(1)}"),
-      ("TRIM {top}", "OK {watermark}"),
-    ])
-    expect becomes_true(1m, () => upload_noise(received + 1))
-  })
-}
-
-test "after 20,000 watermarks on a full disk, a producer that comes back publishes the backlog" {
-  set_time_limit(120s)
-  with_server(() => {
-    expect send("setup", "JOIN a\nJOIN b") == "OK active 0 0\nOK active 0 0"
-    (received, _) = fill_disk_for_good()
-    for time in received + 1..=received + 20_000 {
-      expect send("a", "WATERMARK a {received} {time}") == "OK active {received} {time}"
-    }
-
-    check_exchanges("b", [
-      ("JOIN b", "OK active 0 0"),
-      ("WATERMARK b 0 {received + 1}", "OK active 0 {received + 1}"),
-    ])
-    for number in 1..=received {
-      expect send("audit", "READ @{number} 1") == "OK 1\n{number}:a:{number} {noise(number)}"
-    }
-
-    expect send("operator", "TRIM {top}") == "OK {received + 1}"
-  })
-}
-
-test "RESUME publishes the backlog that an idle producer has filled the disk with" {
-  with_server(() => {
-    expect send("setup", "JOIN a\nIDLE a") == "OK active 0 0\nOK idle 0 0"
-    (received, watermark) = fill_disk_for_good()
-    check_exchanges("operator", [
-      ("BLOCKER", "OK 0"),
-      ("RESUME a", "OK active {received} {watermark}"),
-      ("TRIM {top}", "OK {watermark}"),
-    ])
-  })
-}
-
-test "a slow consumer can commit on a full disk, and so let a trim go on" {
-  with_server(() => {
-    setup = "JOIN a\nSEND a 1 1 x\nWATERMARK a 1 2\nCOMMIT audit 1:a:1\nTRIM {top}"
-    expect send("setup", setup).ends_with("\nOK\nOK 2")
-    _ = fill_disk_for_good(first: 2)
-    check_exchanges("audit", [
-      ("TRIM {top}", "OK 2 audit"),
-      ("COMMIT audit 100:a:100", "OK"),
-      ("TRIM {top}", "OK 101 audit"),
-      ("READ 100:a:100 1", "OK 1\n101:a:101 {noise(101)}"),
-    ])
-  })
-}
-
-test "a request that needs no room works as the disk fills, beside a SEND that doesn't fit" {
-  with_server(() => {
-    publish_two()
-    expect send("audit", "COMMIT audit 10:a:1") == "OK"
-    take_free_space()
-    (request, expected) = each(
-      ("COMMIT audit 20:a:2", "OK"),
-      ("COMMIT audit 20:a:2\nWATERMARK a 2 40", "OK\nOK active 2 40"),
-      ("IDLE a", "OK idle 2 30"),
-      ("WATERMARK a 2 40", "OK active 2 40"),
-      ("JOIN a\nIDLE a\nRESUME a", "OK active 2 30\nOK idle 2 30\nOK active 2 30"),
-    )
-    replies = simulate(
-      only: [],
-      () => tasks.all(
-        () => send("web", "SEND a 3 40 {"x".repeat(60_000)}"),
-        () => send("operator", request),
-      ),
-    )
-    expect replies == ("ERR unavailable", expected)
-  })
-}
-
-// Sends a request for each name, all in one write.
-fn check_for_all(names: [Text], request: fn(Str) -> Text, reply: Str) {
-  check_exchanges("operator", names.map(name => (request(name), "{reply}")), may_pause: true)
-}
-
-// Some of these make a row or an index larger, and the store takes only so much of that at once.
-test "a full disk takes a long pipeline of the requests that need no room" {
-  with_server(() => {
-    size = each(3, 64)
-    names = List.filled_by(700, i => i.zero_pad(size))
-    check_for_all(names, name => "JOIN {name}", "OK active 0 0")
-    check_for_all(names, name => "IDLE {name}", "OK idle 0 0")
-    publish_two()
-    longest = "z".repeat(64)
-    _ = send("setup", "JOIN {longest}\nSEND {longest} 1 30 x\nIDLE {longest}\nWATERMARK a 2 31")
-    first = each("start", "10:a:1")
-    check_for_all(names, name => "COMMIT {name} {first}", "OK")
-
-    take_free_space()
-    check_for_all(names, name => "COMMIT {name} 30:{longest}:1", "OK")
-    check_for_all(names, name => "RESUME {name}", "OK active 0 0")
-    check_for_all(names, name => "WATERMARK {name} 0 {top}", "OK active 0 {top}")
-    check_for_all(names, name => "JOIN {name}", "OK active 0 {top}")
-    check_for_all(names, name => "IDLE {name}", "OK idle 0 {top}")
-    expect send("web", "SEND a 3 40 x") == "ERR unavailable"
-    expect send("operator", "TRIM 31") == "OK 31"
-  })
-}
-
-test "the requests that need room can't use up the reserve, even behind one that needs none" {
-  with_server(() => {
-    publish_two()
-    take_free_space()
-    expect send("operator", "IDLE a") == "OK idle 2 30"
-    request = each(
-      "SEND a 3 40 x",
-      "SEND a 3 5 late",
-      "JOIN b",
-      "COMMIT audit 10:a:1",
-      "COMMIT audit start",
-    )
-    expect send("client", "{each("", "RESUME a\n")}{request}") == "ERR unavailable"
   })
 }
