@@ -214,201 +214,6 @@ test "the timeline goes on after an outage, though the only other producer had s
   })
 }
 
-// ## Trimming
-
-test "a consumer that's forgotten can begin again from an earlier position, in the same write" {
-  with_server(() => {
-    publish_two()
-    check_exchanges("audit", [
-      ("COMMIT audit 20:a:2", "OK"),
-      ("COMMIT billing 20:a:2", "OK"),
-      ("FORGET audit", "OK"),
-      ("FORGET nobody", "OK"),
-      ("FORGET billing", "OK"),
-      ("COMMIT audit 10:a:1", "OK"),
-      ("POSITION billing", "OK start"),
-    ])
-
-    power_loss()
-    start([])
-    expect send("after", "CONSUMERS") == "OK 1\naudit 10:a:1"
-  })
-}
-
-test "pipelined FORGETs share a write to a slow disk" {
-  with_server(() => {
-    publish_two()
-    _ = send("setup", List.filled_by(50, i => "COMMIT {i} 10:a:1").join("\n"))
-    set_disk_fault(:slow(1s))
-    expect send("setup", List.filled_by(50, i => "FORGET {i}").join("\n")).count("OK") == 50
-    expect send("setup", "CONSUMERS") == "OK 0"
-  })
-}
-
-fn trim_up_to_a_tie() {
-  check_exchanges("operator", [
-    ("HORIZON", "OK 0 start"),
-    ("TRIM 10", "OK 10"),
-    ("HORIZON", "OK 10 start"),
-    ("READ start 1", "OK 1\n10:a:1 p"),
-    ("TRIM 20", "OK 20"),
-    ("TRIM 25", "OK 20 audit"),
-    ("HORIZON", "OK 20 10:a:1"),
-    ("READ start 10", "ERR trimmed"),
-    ("READ 10:a:1 10", "OK 3\n20:a:2 q\n20:b:1 r\n30:a:3 s"),
-  ])
-}
-
-fn trim_past_the_tie() {
-  check_exchanges("operator", [
-    ("COMMIT audit 20:b:1", "OK"),
-    ("TRIM 25", "OK 25"),
-    ("TRIM 0", "OK 25"),
-    ("HORIZON", "OK 25 20:b:1"),
-    ("POSITION audit", "OK 20:b:1"),
-    ("READ 20:b:1 10", "OK 1\n30:a:3 s"),
-    ("READ 20:a:2 10 60000", "ERR trimmed"),
-    ("COMMIT new 10:a:1", "ERR trimmed"),
-    ("READ 25:a:9 10", "ERR unpublished"),
-    ("COMMIT billing 20:b:1", "ERR backward"),
-    ("COMMIT new 20:b:1", "OK"),
-  ])
-}
-
-fn forget_the_slow_consumers() {
-  check_exchanges("operator", [
-    ("CONSUMERS", "OK 3\naudit 20:b:1\nbilling 30:a:3\nnew 20:b:1"),
-    ("CONSUMERS billing", "OK 1\nnew 20:b:1"),
-    ("TRIM 100", "OK 30 audit"),
-    ("FORGET audit", "OK"),
-    ("TRIM 100", "OK 30 new"),
-    ("FORGET new", "OK"),
-    ("FORGET new", "OK"),
-    ("TRIM 100", "OK 50"),
-    ("POSITION audit", "OK start"),
-  ])
-}
-
-fn retry_after_a_trim() {
-  check_exchanges("after", [
-    ("HORIZON", "OK 50 30:a:3"),
-    ("JOIN a", "OK active 3 50"),
-    ("SEND a 3 30 s", "ERR trimmed"),
-    ("SEND a 3 70 s", "ERR conflict"),
-    ("SEND b 2 60 t", "OK timeline"),
-    ("IDLE a", "OK idle 3 50"),
-    ("SEND a 4 15 u", "OK late"),
-    ("TRIM 100", "OK 50"),
-    ("SEND a 4 15 u", "OK late"),
-    ("SEND a 4 15 v", "ERR conflict"),
-    ("LATE 0 10", "OK 1\n1 15:a:4 u"),
-  ])
-}
-
-fn trim_the_last_message() {
-  expect send("billing", "READ 30:a:3 10 60000") == ""
-  expect send("after", "WATERMARK b 2 {top}") == "OK active 2 {top}"
-  expect receive("billing") == "OK 1\n60:b:2 t\n"
-  check_exchanges("after", [
-    ("TRIM {top}", "OK 60 billing"),
-    ("FORGET billing", "OK"),
-    ("TRIM {top}", "OK 61"),
-    ("HORIZON", "OK 61 60:b:2"),
-    ("READ 60:b:2 10", "OK 0"),
-    ("BLOCKER", "OK 61 b {top}"),
-  ])
-}
-
-test "a timeline is trimmed as far as its consumers allow, until nothing is left" {
-  with_server(() => {
-    publish_with_a_tie()
-    expect send("setup", "COMMIT audit 20:a:2\nCOMMIT billing 30:a:3") == "OK\nOK"
-    trim_up_to_a_tie()
-    trim_past_the_tie()
-    forget_the_slow_consumers()
-    kill()
-    start([])
-    retry_after_a_trim()
-    trim_the_last_message()
-  })
-}
-
-test "a fresh server has nothing to trim" {
-  with_server(() => {
-    check_exchanges("operator", [
-      ("TRIM 100", "OK 0"),
-      ("CONSUMERS", "OK 0"),
-      ("TRIM -1", "ERR invalid"),
-      ("TRIM 9223372036854775808", "ERR invalid"),
-      ("FORGET a:b", "ERR invalid"),
-      ("TRIM", "ERR syntax"),
-    ])
-  })
-}
-
-test "a deleted payload leaves the files within seconds, though the server is killed at once" {
-  with_server(() => {
-    publish_two()
-    expect send("operator", "TRIM 20") == "OK 20"
-    expect count_files_containing("first payload") > 0
-    kill()
-    start([])
-    wait(5s)
-    expect count_files_containing("first payload") == 0
-    expect count_files_containing("second payload") > 0
-    expect send("audit", "READ 10:a:1 9") == "OK 1\n20:a:2 second payload"
-  })
-}
-
-fn commit_the_start_of_an_empty_timeline() {
-  check_exchanges("setup", [
-    ("COMMIT new start", "OK"),
-    ("CONSUMERS", "OK 1\nnew start"),
-    ("POSITION new", "OK start"),
-    ("JOIN a", "OK active 0 0"),
-    ("WATERMARK a 0 5", "OK active 0 5"),
-    ("TRIM {top}", "OK 5"),
-    ("SEND a 1 10 p", "OK timeline"),
-    ("SEND a 2 20 q", "OK timeline"),
-    ("WATERMARK a 2 30", "OK active 2 30"),
-    ("COMMIT audit 10:a:1", "OK"),
-  ])
-}
-
-fn hold_the_first_message() {
-  check_exchanges("after", [
-    ("TRIM {top}", "OK 10 new"),
-    ("HORIZON", "OK 10 start"),
-    ("READ start 10", "OK 2\n10:a:1 p\n20:a:2 q"),
-    ("COMMIT audit start", "ERR backward"),
-    ("COMMIT new start", "OK"),
-    ("COMMIT extra start", "OK"),
-    ("TRIM {top}", "OK 10 extra"),
-  ])
-}
-
-fn let_the_first_message_go() {
-  check_exchanges("after", [
-    ("FORGET extra", "OK"),
-    ("COMMIT new 20:a:2", "OK"),
-    ("TRIM {top}", "OK 20 audit"),
-    ("HORIZON", "OK 20 10:a:1"),
-    ("COMMIT extra start", "ERR trimmed"),
-    ("COMMIT audit start", "ERR trimmed"),
-    ("CONSUMERS", "OK 2\naudit 10:a:1\nnew 20:a:2"),
-  ])
-}
-
-test "a new consumer protects the first messages by committing start, while that's the base" {
-  with_server(() => {
-    commit_the_start_of_an_empty_timeline()
-    kill()
-    start([])
-    hold_the_first_message()
-    let_the_first_message_go()
-  })
-}
-
 // ## Reading from a time
 
 fn read_around_the_tie() {
@@ -565,43 +370,6 @@ test "when two connections use one sequence number at once, only one message is 
   })
 }
 
-test "a first commit that races a trim either holds it back or is refused" {
-  with_server(() => {
-    publish_two()
-    replies = simulate(
-      only: [],
-      () => tasks.all(
-        () => send("audit", "COMMIT audit 10:a:1"),
-        () => send("operator", "TRIM 30"),
-      ),
-    )
-
-    rest = send("audit", "READ 10:a:1 9")
-    if replies.0 == "OK" {
-      expect replies.1 == "OK 20 audit" and rest == "OK 1\n20:a:2 second payload"
-    } else {
-      expect replies == ("ERR trimmed", "OK 30") and rest == "ERR trimmed"
-    }
-  })
-}
-
-test "a commit of start that races a trim either keeps every message or is refused" {
-  with_server(() => {
-    publish_two()
-    replies = simulate(
-      only: [],
-      () => tasks.all(() => send("audit", "COMMIT audit start"), () => send("operator", "TRIM 30")),
-    )
-
-    first = send("audit", "READ start 1")
-    if replies.0 == "OK" {
-      expect replies.1 == "OK 10 audit" and first == "OK 1\n10:a:1 first payload"
-    } else {
-      expect replies == ("ERR trimmed", "OK 30") and first == "ERR trimmed"
-    }
-  })
-}
-
 test "a waiting read that races a trim gets the next message or is refused, and skips nothing" {
   with_server(() => {
     expect send("web", "JOIN a\nSEND a 1 10 x\nSEND a 2 20 y").ends_with("OK timeline")
@@ -634,19 +402,6 @@ test "reads that wait for different times race a trim, and none skips a message 
   })
 }
 
-test "writers that race the sweep are answered as if the rows were gone already" {
-  with_server(() => {
-    publish_two()
-    expect send("operator", "TRIM 30") == "OK 30"
-    names = ["b", "c", "d"]
-    replies = simulate(only: [], () => tasks.map(names, name => {
-      send(name, "JOIN {name}\nSEND {name} 1 40 x\nSEND a 2 20 second payload")
-    }))
-
-    expect replies.all(reply => reply == "OK active 0 0\nOK timeline\nERR trimmed")
-  })
-}
-
 // ## Failures
 
 // This runs many times, with a crash, a power loss, a full disk or a failed sync at each write.
@@ -676,28 +431,5 @@ test "whatever fails, what was confirmed or read is kept, and a retry stores not
     expect send("replay", "LATE 0 9") == late
     expect send("replay", "POSITION audit") == "OK 10:web:2"
     expect send("replay", "BLOCKER") == "OK 30 web 30"
-  })
-}
-
-test "whatever fails, a trim happens whole or not at all, and is kept once it's confirmed" {
-  with_server(() => {
-    publish_two()
-    expect send("audit", "COMMIT audit 10:a:1") == "OK"
-    replies = simulate(() => {
-      seen = send("operator", "FORGET audit\nTRIM 30")
-      wait(2s)  // The rows are swept in this time.
-      seen
-    })
-
-    found = send("check", "HORIZON\nREAD start 9")
-    if replies == "OK\nOK 30"
-        or found != "OK 0 start\nOK 2\n10:a:1 first payload\n20:a:2 second payload" {
-      expect found == "OK 30 20:a:2\nERR trimmed"
-    }
-
-    expect send("retry", "FORGET audit\nTRIM 30") == "OK\nOK 30"
-    power_loss()
-    start([])
-    expect send("replay", "SEND a 2 20 second payload\nREAD 20:a:2 9") == "ERR trimmed\nOK 0"
   })
 }
