@@ -1,4 +1,4 @@
-// What the scenes in this folder share. A scene runs the real main on a simulated network, disk and
+// What the scenes share. A scene is a test that runs the real main on a simulated network, disk and
 // clock, and talks to it on connections that have names and stay open.
 import server/scenarios { write_bytes, write_bytes_until }
 import ../main
