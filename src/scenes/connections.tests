@@ -45,7 +45,21 @@ test "a producer can send a whole backlog before it reads any reply" {
   })
 }
 
-// ## Lines that end a connection
+// ## Lines
+
+test "numbers may have leading zeros, and replies have none" {
+  with_server(() => {
+    check_exchanges("client", [
+      ("JOIN a", "OK active 0 0"),
+      ("SEND a 001 010 x", "OK timeline"),
+      ("SEND a 1 10 x", "OK timeline"),
+      ("WATERMARK a 01 011", "OK active 1 11"),
+      ("READ @010 010", "OK 1\n10:a:1 x"),
+      ("COMMIT c 010:a:01", "OK"),
+      ("POSITION c", "OK 10:a:1"),
+    ])
+  })
+}
 
 test "a line that isn't a command closes the connection" {
   with_server(() => {
@@ -60,6 +74,19 @@ test "a line that's too long closes the connection" {
   with_server(() => {
     reply = write_bytes("web", "JOIN web\nSEND web 1 10 {"x".repeat(70_000)}\n", 1s)
     expect reply.bytes() == "OK active 0 0\nERR too_long\n"
+    expect reply.is_closed()
+  })
+}
+
+test "the longest line has 65,792 bytes before its LF" {
+  with_server(() => {
+    expect send("client", "JOIN a") == "OK active 0 0"
+    longest = "SEND a 1 1 ".pad_end(65_792, 'x')
+    expect send("client", longest) == "ERR invalid"
+    expect send("client", "JOIN a") == "OK active 0 0"
+
+    reply = write_bytes("client", "{longest}x\n", 1s)
+    expect reply.bytes() == "ERR too_long\n"
     expect reply.is_closed()
   })
 }

@@ -1,4 +1,4 @@
-// Reading from a time, and reads that wait for a message.
+// Where a read or a listing may begin, and reads that wait for a message.
 import tasks
 import server/fakes
 import server/scenarios { kill, send_sigterm, start, wait }
@@ -6,6 +6,22 @@ import ../helpers { top }
 import ./harness { check_exchanges, publish_two, publish_with_a_tie, receive, send, with_server }
 
 with scenarios
+
+test "a listing may begin after something that isn't there, and a wait of 0 ends at once" {
+  with_server(() => {
+    check_exchanges("client", [
+      ("JOIN a", "OK active 0 0"),
+      ("JOIN c", "OK active 0 0"),
+      ("COMMIT a start", "OK"),
+      ("COMMIT c start", "OK"),
+      ("PRODUCERS b", "OK 1\nc active 0 0"),
+      ("CONSUMERS b", "OK 1\nc start"),
+      ("PRODUCERS c", "OK 0"),
+      ("LATE {top} {top}", "OK 0"),
+      ("READ start 1 0", "OK 0"),
+    ])
+  })
+}
 
 // ## Reading from a time
 

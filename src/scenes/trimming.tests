@@ -153,6 +153,43 @@ test "once no consumer is at the start, the first message can go, and start is t
   })
 }
 
+test "a late or unpublished message doesn't hold a trim back for a consumer at the start" {
+  with_server(() => {
+    check_exchanges("client", [
+      ("JOIN a", "OK active 0 0"),
+      ("WATERMARK a 0 10", "OK active 0 10"),
+      ("IDLE a", "OK idle 0 10"),
+      ("SEND a 1 5 x", "OK late"),
+      ("SEND a 2 40 y", "OK timeline"),
+      ("COMMIT new start", "OK"),
+      ("TRIM {top}", "OK 10"),
+      ("WATERMARK a 2 50", "OK idle 2 50"),
+      ("RESUME a", "OK active 2 50"),
+      ("TRIM {top}", "OK 40 new"),
+      ("HORIZON", "OK 40 start"),
+      ("LATE 0 9", "OK 1\n1 5:a:1 x"),
+      ("COMMIT new 5:a:1", "ERR trimmed"),
+    ])
+  })
+}
+
+test "a producer and a consumer may share a name, even start" {
+  with_server(() => {
+    check_exchanges("client", [
+      ("JOIN start", "OK active 0 0"),
+      ("SEND start 1 5 x", "OK timeline"),
+      ("WATERMARK start 1 9", "OK active 1 9"),
+      ("COMMIT start start", "OK"),
+      ("CONSUMERS", "OK 1\nstart start"),
+      ("TRIM 9", "OK 5 start"),
+      ("FORGET start", "OK"),
+      ("PRODUCERS", "OK 1\nstart active 1 9"),
+      ("TRIM 9", "OK 9"),
+      ("HORIZON", "OK 9 5:start:1"),
+    ])
+  })
+}
+
 test "a consumer that's forgotten can begin again from an earlier position, in the same write" {
   with_server(() => {
     publish_two()
