@@ -9,10 +9,14 @@ import server/listener
 // The port that the test runner has set aside for this script.
 pub fn port() -> net.Port { settings.port("PORT") else panic("PORT isn't set") }
 
+pub fn server_command(arguments: [Text]) -> exec.Command {
+  program = Env.get("PROGRAM") else panic("PROGRAM isn't set")
+  exec.any_program(program, arguments)
+}
+
 // Returns once it's listening. Its data is in the folder "data".
 pub fn start_server() -> exec.Child {
-  program = Env.get("PROGRAM") else panic("PROGRAM isn't set")
-  command = exec.any_program(program, ["--listen", "127.0.0.1:{port()}"])
+  command = server_command(["--listen", "127.0.0.1:{port()}"])
   :started(server) = exec.start(command, exec.Start { output: :pipe, error: :inherit })
     else panic("the server didn't start")
   if Exec.stream(server, :output)?.next() is none { panic("the server didn't start") }
