@@ -123,7 +123,7 @@ The proofs are about the code that changes the stored data and builds pages from
 A rule marked † is proved for data that began as an empty folder, and nothing checks an existing folder against it. A *command* is a `JOIN`, `SEND`, `WATERMARK`, `IDLE`, `RESUME` or `COMMIT`. A *sweep* is the background work that clears trimmed messages out of the store.
 
 **Writing**
-- Only four short functions write to the store: one each for commands, `TRIM`, `FORGET` and sweeps. That each does just that job is only tested.
+- Only one short function writes to the store. That it does nothing but run a batch, a `TRIM`, a `FORGET` or a sweep is only tested.
 - Commands that are saved together, as a *batch*, run once each and in order.
 - A command is accepted exactly when the rules above and in NOTES.md allow it. A rejected one changes nothing.
 - No write moves the frontier or the horizon back, edits a stored message, or adds one to the part that's published. The only messages ever removed are the timeline's from before the horizon.

@@ -1,19 +1,9 @@
-// The requests that write, and their replies.
+// Runs the commands, which are JOIN, SEND, WATERMARK, IDLE, RESUME and COMMIT, and gives their
+// replies. The two other requests that write, TRIM and FORGET, are in retention.stet.
 import ./message { Name, Position }
 import ./producer { Producer }
 import ./protocol { Command }
 import ./state { Consumer, State }
-
-// Whether a full disk may refuse the batch. The other commands only rewrite rows that are already
-// there, so they may use the store's reserve.
-pub fn needs_room(state: State, batch: [Command]) -> Bool {
-  batch.any(command => match command {
-    :send(_) => true
-    :join(name) => not state.producers.has(name)
-    :commit(name, _) => not state.consumers.has(name)
-    :watermark(_, _, _) | :set_status(_, _) => false
-  })
-}
 
 // If the frontier moved, it didn't pass the watermark of any producer that was active before the
 // batch, and that the batch didn't declare idle.

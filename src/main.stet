@@ -8,18 +8,13 @@ import tasks
 import server/listener
 import server/saved_state
 import server/saved_state_disk
+import ./saving
 import ./state { database }
 import ./sweeper
 import ./talk
 
-// These are all the writers, so the claims on the functions that they call cover every write.
-claim never uses saved_state.Database.change except [
-  talk.save,
-  talk.trim,
-  talk.forget,
-  sweeper.sweep,
-]
-
+// This is the only writer, so the claims on the four functions that it calls cover every write.
+claim never uses saved_state.Database.change except [saving.write]
 claim never uses saved_state.Database.write  // which is how an HTTP route would edit the store
 
 data Options is cli.Cli {

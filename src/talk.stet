@@ -1,19 +1,15 @@
 // Handles one connection. A write gets its reply only once it's safely on disk, and a read sees
 // only what's on disk.
-import backoff
 import error
 import net
 import server/listener
-import server/rules
 import server/store
-import ./commands
-import ./message { Name, Start, Time }
+import ./message { Name, Start }
 import ./protocol { Command, Query, Request }
 import ./queries
 import ./rejection { Rejection }
-import ./retention
+import ./saving
 import ./state { database }
-import ./sweeper
 
 const max_batch_commands = 1_000
 const max_batch_bytes = 1 << 20
@@ -62,72 +58,15 @@ fn send_reply(edit connection: listener.Connection, reply: Str) {
 
 fn respond(edit connection: listener.Connection, line: [u8], edit has_peer_closed: Bool) -> Text {
   match protocol.parse(line) {
-    :command(command) => {
-      batch = read_batch(edit connection, command, as_command)
-      if commands.needs_room(database.state(), batch) {
-        sweeper.keep_pace_with(batch, () => save(batch, may_use_reserve: false))
-      } else {
-        save_even_if_full(batch)
-      }
-    }
-    :trim(time) => retry_while_full(() => trim(time))
-    :forget(name) => {
-      names = read_batch(edit connection, name, as_forgotten_name)
-      retry_while_full(() => forget(names))
-    }
+    :command(command) => saving.run_commands(read_batch(edit connection, command, as_command))
+    :trim(time) => saving.trim(time)
+    :forget(name) => saving.forget(read_batch(edit connection, name, as_forgotten_name))
     :query(query) => answer(query)
     :waiting_read(start, count, timeout) => {
       wait_for_message(edit connection, start, timeout, edit has_peer_closed)
       answer(:timeline(start, count))
     }
   }
-}
-
-fn save(batch: [Command], may_use_reserve: Bool) -> Text {
-  database.change(rules.no_caller(), (state, tx) => {
-    if may_use_reserve { tx.allow_when_full() }
-    commands.run_all(edit state, batch)
-  })
-}
-
-// On a full disk, the store lets one change add only a few KB, which a dozen RESUMEs can exceed. So
-// a batch that's refused is saved in halves, down to a single command if need be.
-fn save_even_if_full(batch: [Command]) -> Text {
-  if batch.size <= 1 {
-    return retry_while_full(() => save(batch, may_use_reserve: true))
-  }
-
-  save(batch, may_use_reserve: true) catch e {
-    if not is_refused_as_full(e) { fail e }
-    half = batch.size / 2
-
-    // allow(may-not-terminate): each half is shorter, so 1,000 commands go ten calls deep.
-    "{save_even_if_full(batch[..half])}\n{save_even_if_full(batch[half..])}"
-  }
-}
-
-fn trim(time: Time) -> Text {
-  database.change(rules.no_caller(), (state, tx) => {
-    tx.allow_when_full()
-    retention.trim(edit state, time)
-  })
-}
-
-fn forget(names: [Name]) -> Text {
-  database.change(rules.no_caller(), (state, tx) => {
-    tx.allow_when_full()
-    retention.forget_all(edit state, names)
-  })
-}
-
-// Just after the disk fills, the store may refuse even a removal until it has freed its reserve.
-// These attempts span a few seconds.
-fn retry_while_full(attempt: fn() -> Text fails error.Error) -> Text {
-  backoff.retry(attempt, is_refused_as_full, max_attempts: 7)
-}
-
-fn is_refused_as_full(failure: error.Error) -> Bool {
-  failure.status == 507 and failure.had_no_effect()
 }
 
 fn answer(query: Query) -> Text {
