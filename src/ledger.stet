@@ -54,7 +54,7 @@ spec fn State.keeps_each_message_once(self) -> Bool {
     if @has_stored(position) { @has_used_sequence(position) }
   }
 
-  (none_is_missing or @base is not none)
+  (none_is_missing or not @base.is_start())
     and none_is_repeated
     and none_is_in_both
     and all_are_counted
@@ -84,11 +84,13 @@ spec fn State.late_is_numbered(self) -> Bool {
 spec fn State.base_ends_what_is_deleted(self) -> Bool {
   leftovers_are_known = every position: Position {
     if @log.row(position) is not none and position.time < @horizon {
-      @needs_sweep and @base is some(last) and position <= last
+      @needs_sweep and @base.value is some(last) and position <= last
     }
   }
 
-  @horizon <= @frontier and leftovers_are_known and if @base is some(last) { last.time < @horizon }
+  @horizon <= @frontier
+    and leftovers_are_known
+    and if @base.value is some(last) { last.time < @horizon }
 }
 
 spec fn State.consumers_have_places(self) -> Bool {

@@ -24,8 +24,8 @@ pub type Sequence = Int where 1 <= it
 // A payload ends a line of a reply, so a line break in one could pass for another message.
 pub type Payload = Text where it.size <= max_payload_size and not it.has('\n') and not it.has('\r')
 
-// Identifies a message, and is its place in the timeline. Positions are compared field by field,
-// so the order of these fields is the rule that breaks ties.
+// Identifies a message, and says where it goes in the timeline. Positions are compared field by
+// field, so the order of these fields is the rule that breaks ties.
 pub data Position { time: MessageTime, producer: Name, sequence: Sequence }
 
 pub Position is Ordered
@@ -43,15 +43,18 @@ pub fn Position.first_at(time: MessageTime) -> Position {
 
 pub fn Position.text(self) -> Text { "{@time}:{@producer}:{@sequence}" }
 
-// Compares two places in the timeline. None is the start, which comes before every message.
-pub fn is_earlier(place: Position?, other: Position?) -> Bool {
-  later = other else return false
-  position = place else return true
-  position < later
+pub fn Position.parse(text: Str) -> Position? {
+  [time, producer, sequence] = text.split(':').list() else return none
+  Position.from_words(time, producer, sequence)
 }
 
-// Where a read begins: just after a position, at the very start if there's none, or at a time.
-pub type Start = after(Position?) | at(Time)
+pub fn Position.from_words(time: Str, producer: Str, sequence: Str) -> Position? {
+  Position {
+    time: try MessageTime.of(try time.parse_digits(10)),
+    producer: try Name.of(producer),
+    sequence: try Sequence.of(try sequence.parse_digits(10)),
+  }
+}
 
 pub data Message { position: Position, payload: Payload }
 

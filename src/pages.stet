@@ -9,23 +9,23 @@ spec fn State.has_published(self, position: Position) -> Bool {
   @horizon <= position.time < @frontier and @log.row(position) is not none
 }
 
-spec fn State.has_place(self, place: Position?) -> Bool {
-  place == @base or (place is some(position) and @has_published(position))
+spec fn State.has_place(self, place: Place) -> Bool {
+  place == @base or (place.value is some(position) and @has_published(position))
 }
 
-// Whether `position` comes later than `after`, as the store compares its saved keys.
-spec fn comes_after(position: Position, after: Position?) -> Bool {
-  last = after else return true
+// Whether `position` comes later than `place`, as the store compares its saved keys.
+spec fn comes_after(position: Position, place: Place) -> Bool {
+  last = place.value else return true
   bound: store.Prefix<Position> = last
   not (bound.follows(position) or bound.covers(position))
 }
 
 // The prover can't compare names in the middle of a saved key, so that one case is left to tests.
 pub proof fn the_store_compares_positions_as_we_do(position: Position, last: Position) {
-  claim if position.time < last.time { not comes_after(position, last) }
-  claim if position.time > last.time { comes_after(position, last) }
+  claim if position.time < last.time { not comes_after(position, Place(last)) }
+  claim if position.time > last.time { comes_after(position, Place(last)) }
   claim if position.time == last.time and position.producer == last.producer {
-    comes_after(position, last) == (position.sequence > last.sequence)
+    comes_after(position, Place(last)) == (position.sequence > last.sequence)
   }
 
   bound: store.Prefix<Position> = last
@@ -39,7 +39,7 @@ proof fn the_store_goes_by_time_first(last: Position) {
   claim every position: Position {
     bound: store.Prefix<Position> = last
     (if position.time < last.time { bound.follows(position) })
-      and if position.time > last.time { comes_after(position, last) }
+      and if position.time > last.time { comes_after(position, Place(last)) }
   } by {
     the_store_compares_positions_as_we_do(position, last)
   }
@@ -68,10 +68,10 @@ proof fn the_store_finds_where_a_time_begins(time: MessageTime) {
   }
 }
 
-// Whether a read from `start` asks for the message at `position`.
-spec fn is_asked_for(position: Position, start: Start) -> Bool {
-  match start {
-    :after(last) => comes_after(position, last)
+// Whether a read that begins at `from` asks for the message at `position`.
+spec fn is_asked_for(position: Position, from: ReadFrom) -> Bool {
+  match from {
+    :after(place) => comes_after(position, place)
     :at(time) => position.time >= time
   }
 }
@@ -81,8 +81,8 @@ spec fn is_full(lines: Int, payload_bytes: Int, count: Int) -> Bool {
   lines >= count or payload_bytes >= 262_144
 }
 
-// Returns up to `count` of the published messages from `start` on.
-pub fn State.read_timeline(self, start: Start, count: Int) -> List<Message> {
+// Returns up to `count` of the published messages that the read asks for.
+pub fn State.read_timeline(self, from: ReadFrom, count: Int) -> List<Message> {
   // A consumer is never shown a message that's still in the buffer.
   claim if succeeds {
     every shown in result {
@@ -96,18 +96,18 @@ pub fn State.read_timeline(self, start: Start, count: Int) -> List<Message> {
   }
 
   claim if succeeds {
-    every shown in result { is_asked_for(shown.position, start) }
+    every shown in result { is_asked_for(shown.position, from) }
   }
 
-  tested claim if succeeds and start is :after(some(last)) {
+  tested claim if succeeds and from is :after(place) and place.value is some(last) {
     every shown in result { last < shown.position }
   }
 
-  // It skips nothing. Each published message from `start` on is on the page, unless the page is
+  // It skips nothing. Each published message that's asked for is on the page, unless the page is
   // full and ends before it.
   claim if succeeds {
     every position: Position {
-      if @has_published(position) and is_asked_for(position, start) {
+      if @has_published(position) and is_asked_for(position, from) {
         (any shown in result { shown.position == position })
           or (is_full(result.size, result.sum(shown => shown.payload.size), count)
             and every shown in result { shown.position < position })
@@ -118,39 +118,41 @@ pub fn State.read_timeline(self, start: Start, count: Int) -> List<Message> {
   claim if succeeds { result.size <= max(count, 0) }
 
   // A consumer can read on from any published message or the base, and from nowhere else.
-  claim if start is :after(after) {
-    succeeds == (after == @base or (after is some(last) and @has_published(last)))
+  claim if from is :after(place) {
+    succeeds == (place == @base or (place.value is some(last) and @has_published(last)))
   }
 
   // So it can always read on from its committed position, and never reads across a deleted message.
-  claim if @is_valid() and start is :after(after) {
+  claim if @is_valid() and from is :after(place) {
     every name: Name {
-      if @has_committed(name, after) { succeeds }
+      if @has_committed(name, place) { succeeds }
     }
   }
 
-  claim if @is_valid() and succeeds and @base is some(deleted) {
-    match start {
-      :after(after) => after is some(last) and deleted <= last
+  claim if @is_valid() and succeeds and @base.value is some(deleted) {
+    match from {
+      :after(place) => place.value is some(last) and deleted <= last
       :at(time) => deleted.time < time
     }
   }
 
   // A read from a time is refused only if a deleted message had that time or a later one.
-  claim if start is :at(time) { fails == (@base is some(deleted) and deleted.time >= time) }
+  claim if from is :at(time) {
+    fails == (@base.value is some(deleted) and deleted.time >= time)
+  }
 
   // Its page has no deleted message, so a consumer can read on from the last line.
-  claim if @is_valid() and start is :at(_) and succeeds {
+  claim if @is_valid() and from is :at(_) and succeeds {
     every shown in result { @has_published(shown.position) }
   }
 
-  rows = match start {
-    :after(after) => {
-      @check_place(after)
-      @log.all().after(after)
+  rows = match from {
+    :after(place) => {
+      @check_place(place)
+      @log.all().after(place.value)
     }
     :at(time) => {
-      if @base is some(deleted) and time <= deleted.time { fail Rejection.trimmed }
+      if @base.value is some(deleted) and time <= deleted.time { fail Rejection.trimmed }
       earliest = MessageTime.of(time) else return []  // No message has the highest time.
       proof the_store_finds_where_a_time_begins(earliest)
       @log.all().from(Position.first_at(earliest))
@@ -173,7 +175,7 @@ pub fn State.read_timeline(self, start: Start, count: Int) -> List<Message> {
 
     // No row has been passed over.
     invariant every position: Position {
-      if @log.row(position) is not none and is_asked_for(position, start) {
+      if @log.row(position) is not none and is_asked_for(position, from) {
         (any shown in page { shown.position == position })
           or (_rest.rows_left().get(position) is not none
             and every shown in page { shown.position < position })

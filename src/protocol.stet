@@ -1,5 +1,6 @@
 // Parses a line into a request. README.md describes the protocol.
-import ./message { Message, MessageTime, Name, Payload, Position, Sequence, Start, Time }
+import ./message { Message, Name, Payload, Position, Time }
+import ./place { Place, ReadFrom }
 import ./producer { Status }
 import ./rejection { Rejection }
 
@@ -13,20 +14,20 @@ pub type Request =
   | trim(Time)
   | forget(consumer: Name)
   | query(Query)
-  | waiting_read(start: Start, count: Count, timeout: Duration)
+  | waiting_read(from: ReadFrom, count: Count, timeout: Duration)
 
 pub type Command =
   | join(producer: Name)
   | send(Message)
   | watermark(producer: Name, sent: Int, time: Time)
   | set_status(producer: Name, status: Status)
-  | commit(consumer: Name, place: Position?)
+  | commit(consumer: Name, place: Place)
 
 pub type Query =
   | blocker
   | horizon
   | producers(after: Name?)
-  | timeline(start: Start, count: Count)
+  | timeline(from: ReadFrom, count: Count)
   | late(after: Int, count: Count)
   | position(consumer: Name)
   | consumers(after: Name?)
@@ -55,9 +56,9 @@ pub fn parse(line: [u8]) -> Request {
     ["BLOCKER"] => :query(:blocker)
     ["PRODUCERS"] => :query(:producers(none))
     ["PRODUCERS", after] => :query(:producers(parse_name(after)))
-    ["READ", start, count] => :query(:timeline(parse_start(start), parse_count(count)))
-    ["READ", start, count, timeout] =>
-      :waiting_read(parse_start(start), parse_count(count), parse_timeout(timeout))
+    ["READ", from, count] => :query(:timeline(parse_read_from(from), parse_count(count)))
+    ["READ", from, count, timeout] =>
+      :waiting_read(parse_read_from(from), parse_count(count), parse_timeout(timeout))
     ["LATE", after, count] => :query(:late(parse_number(after), parse_count(count)))
     else => fail Rejection.syntax
   }
@@ -69,7 +70,7 @@ fn parse_message(arguments: Str) -> Message {
   (sequence, after_sequence) = first_word(after_name)
   (time, payload) = first_word(after_sequence)
   Message {
-    position: position_of(time, name, sequence),
+    position: Position.from_words(time, name, sequence) else fail Rejection.invalid,
     payload: Payload.of(payload) else fail Rejection.invalid,
   }
 }
@@ -79,27 +80,12 @@ fn first_word(text: Str) -> (Str, Str) {
   (word, rest else fail Rejection.syntax)
 }
 
-fn parse_start(word: Str) -> Start {
+fn parse_read_from(word: Str) -> ReadFrom {
   if word.strip_prefix("@") is some(time) { return :at(parse_time(time)) }
   :after(parse_place(word))
 }
 
-fn parse_place(word: Str) -> Position? {
-  if word == "start" { none } else { parse_position(word) }
-}
-
-fn parse_position(word: Str) -> Position {
-  [time, name, sequence] = word.split(':').list() else fail Rejection.invalid
-  position_of(time, name, sequence)
-}
-
-fn position_of(time: Str, name: Str, sequence: Str) -> Position {
-  Position {
-    time: MessageTime.of(parse_number(time)) else fail Rejection.invalid,
-    producer: parse_name(name),
-    sequence: Sequence.of(parse_number(sequence)) else fail Rejection.invalid,
-  }
-}
+fn parse_place(word: Str) -> Place { Place.parse(word) else fail Rejection.invalid }
 
 fn parse_name(word: Str) -> Name { Name.of(word) else fail Rejection.invalid }
 

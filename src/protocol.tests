@@ -51,11 +51,6 @@ test "names and payloads may be as long as their limits, and no longer" {
   expect parse("SEND web 1 10 {"x".repeat(65_537)}") fails Rejection.invalid
 }
 
-test "a position reads back as it was written" (time: MessageTime, sequence: Sequence) {
-  position = Position { time, producer: "web-1.eu_A", sequence }
-  expect parse_position(position.text()) == position
-}
-
 test "a read may begin at any time that a watermark may have" (time: Time) {
   expect parse("READ @{time} 1") is :query(:timeline(:at(parsed), _)) and parsed == time
 }

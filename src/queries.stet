@@ -1,5 +1,4 @@
 // The requests that only read, and their replies.
-import ./message { Position }
 import ./protocol { Query }
 import ./state { State }
 
@@ -7,11 +6,11 @@ const max_page_lines = 1_000
 
 pub fn run(state: State, query: Query) -> Text {
   match query {
-    :position(name) => "OK {text_or_start(state.committed(name))}"
-    :horizon => "OK {state.horizon} {text_or_start(state.base)}"
+    :position(name) => "OK {state.committed(name).text()}"
+    :horizon => "OK {state.horizon} {state.base.text()}"
     :consumers(after) => {
       page = state.consumers.all().after(after).limit(max_page_lines)
-      listing(page.map(row => "{row.key()} {text_or_start(row.value().committed)}"))
+      listing(page.map(row => "{row.key()} {row.value().committed.text()}"))
     }
     :blocker => {
       (name, slowest) = state.blocker() else return "OK {state.frontier}"
@@ -21,8 +20,8 @@ pub fn run(state: State, query: Query) -> Text {
       page = state.producers.all().after(after).limit(max_page_lines)
       listing(page.map(row => "{row.key()} {row.value().summary()}"))
     }
-    :timeline(start, count) => {
-      page = state.read_timeline(start, min(count, max_page_lines))
+    :timeline(from, count) => {
+      page = state.read_timeline(from, min(count, max_page_lines))
       listing(page.map(message => message.text()))
     }
     :late(after, count) => {
@@ -31,8 +30,6 @@ pub fn run(state: State, query: Query) -> Text {
     }
   }
 }
-
-fn text_or_start(position: Position?) -> Text { position?.text() else "start" }
 
 fn listing(lines: [Text]) -> Text {
   var reply = "OK {lines.size}"

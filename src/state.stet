@@ -3,7 +3,8 @@ part ledger, pages, trimming
 
 import server/saved_state
 import server/store
-import ./message { Message, MessageTime, Name, Payload, Position, Start, Time, is_earlier }
+import ./message { Message, MessageTime, Name, Payload, Position, Time }
+import ./place { Place, ReadFrom }
 import ./producer { Destination, Producer, Status }
 import ./rejection { Rejection }
 
@@ -30,8 +31,7 @@ pub ProducerIndexes is store.Indexes<Name, Producer> {
 
 pub type Producers = store.Table<Name, Producer, store.InMemory, ProducerIndexes>
 
-// One that has committed `start` has no position yet, but still holds trims back.
-pub data Consumer { committed: Position? }
+pub data Consumer { committed: Place }
 
 pub type State {
   pub readonly producers: Producers = store.Table(max_rows: max_producers),
@@ -44,9 +44,9 @@ pub type State {
   late: store.Table<Position, LateEntry, store.OnDisk, LateIndexes> = store.Table(),
 
   // The timeline's messages that are earlier than the horizon are deleted, and the base is the last
-  // of them.
+  // of them, or the start if there are none.
   pub readonly horizon: Time = 0,
-  pub readonly base: Position? = none,
+  pub readonly base: Place = Place.start(),
   // Whether the log still has rows from before the horizon.
   pub readonly needs_sweep: Bool = false,
 }
@@ -105,7 +105,7 @@ pub State is saved_state.Stored {
 
     commits_advance = after.consumers.all_changes(before.consumers, (_, old_row, new_row) => {
       consumer = new_row else return true  // It has been forgotten.
-      if old_row is some(previous) and is_earlier(consumer.committed, previous.committed) {
+      if old_row is some(previous) and consumer.committed.is_earlier_than(previous.committed) {
         return false
       }
 
@@ -151,7 +151,7 @@ pub spec fn State.follows(self, before: State) -> Bool {
       or (@consumers.row(name) is some(consumer)
         and @has_place(consumer.committed)
         and if before.consumers.row(name) is some(previous) {
-          not is_earlier(consumer.committed, previous.committed)
+          not consumer.committed.is_earlier_than(previous.committed)
         })
   }
 
@@ -374,32 +374,31 @@ fn State.confirm_again(self, message: Message) -> Destination {
   }
 }
 
-// A consumer's place is a published message that hasn't been deleted, or the base. That's none, or
-// the start, until a message is deleted.
-fn State.is_place(self, place: Position?) -> Bool {
+// A consumer's place is a published message that hasn't been deleted, or the base.
+fn State.is_place(self, place: Place) -> Bool {
   if place == @base { return true }
-  place is some(position) and @horizon <= position.time < @frontier and @log.has(position)
+  place.value is some(position) and @horizon <= position.time < @frontier and @log.has(position)
 }
 
-fn State.check_place(self, place: Position?) {
+fn State.check_place(self, place: Place) {
   if @is_place(place) { return }
-  if place is some(position) and position.time >= @horizon { fail Rejection.unpublished }
+  if place.value is some(position) and position.time >= @horizon { fail Rejection.unpublished }
   fail Rejection.trimmed
 }
 
 // ## Consumers
 
 // Whether that's the consumer's committed position now.
-spec fn State.has_committed(self, name: Name, place: Position?) -> Bool {
+spec fn State.has_committed(self, name: Name, place: Place) -> Bool {
   @consumers.row(name) is some(consumer) and consumer.committed == place
 }
 
 // A commit is of a published message or the base. It doesn't go back, and a new consumer's needs
 // room.
-pub spec fn State.may_commit(self, name: Name, place: Position?) -> Bool {
+pub spec fn State.may_commit(self, name: Name, place: Place) -> Bool {
   @has_place(place) and match @consumers.row(name) {
-    some(consumer) => match consumer.committed {
-      some(previous) => place is some(position) and previous <= position
+    some(consumer) => match consumer.committed.value {
+      some(previous) => place.value is some(position) and previous <= position
       none => true
     }
     none => @consumers.count_in(:all) < @consumers.max_rows
@@ -407,16 +406,16 @@ pub spec fn State.may_commit(self, name: Name, place: Position?) -> Bool {
 }
 
 // Where the consumer should read on from, which is the start if it has never committed.
-pub fn State.committed(self, name: Name) -> Position? {
-  claim if @consumers.row(name) is none { result is none } else { @has_committed(name, result) }
+pub fn State.committed(self, name: Name) -> Place {
+  claim if @consumers.row(name) is none { result.is_start() } else { @has_committed(name, result) }
 
-  @consumers.get(name)?.committed
+  @consumers.get(name)?.committed else Place.start()
 }
 
-pub fn State.commit(edit self, name: Name, place: Position?) {
+pub fn State.commit(edit self, name: Name, place: Place) {
   @check_place(place)
   match @consumers.get(name) {
-    some(known) => if is_earlier(place, known.committed) { fail Rejection.backward }
+    some(known) => if place.is_earlier_than(known.committed) { fail Rejection.backward }
     none => if @consumers.size() >= @consumers.max_rows { fail Rejection.quota }
   }
 

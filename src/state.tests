@@ -33,30 +33,30 @@ fn publish_one(edit state: State) {
 test "only a new consumer counts against the quota" {
   var state = State { consumers: store.Table(max_rows: 1) }
   publish_one(edit state)
-  state.commit("audit", at(5))
-  expect state.commit("billing", at(5)) fails Rejection.quota
-  state.commit("audit", at(5))
+  state.commit("audit", Place(at(5)))
+  expect state.commit("billing", Place(at(5))) fails Rejection.quota
+  state.commit("audit", Place(at(5)))
 }
 
 test "a consumer at the start counts against the quota, and a trimmed start is refused first" {
   var state = State { consumers: store.Table(max_rows: 1) }
-  state.commit("audit", none)
-  expect state.commit("billing", none) fails Rejection.quota
-  state.commit("audit", none)
+  state.commit("audit", Place.start())
+  expect state.commit("billing", Place.start()) fails Rejection.quota
+  state.commit("audit", Place.start())
 
   publish_one(edit state)
-  state.commit("audit", at(5))
+  state.commit("audit", Place(at(5)))
   _ = state.trim(10)
-  expect state.commit("billing", none) fails Rejection.trimmed
+  expect state.commit("billing", Place.start()) fails Rejection.trimmed
 }
 
 test "a consumer that's forgotten leaves room for another" {
   var state = State { consumers: store.Table(max_rows: 1) }
   publish_one(edit state)
-  state.commit("audit", at(5))
+  state.commit("audit", Place(at(5)))
   state.forget("audit")
-  state.commit("billing", at(5))
-  expect state.commit("audit", at(5)) fails Rejection.quota
+  state.commit("billing", Place(at(5)))
+  expect state.commit("audit", Place(at(5))) fails Rejection.quota
 }
 
 test "a frontier that was saved far past the last message stays there" {
@@ -97,7 +97,7 @@ fn is_allowed(make_edit: fn(edit State)) -> Bool {
   before.log.put(at(2), Entry { payload: "w" })
   before.late.put(at(3), LateEntry { number: 1, payload: "y" })
   publish_one(edit before)
-  before.commit("audit", at(5))
+  before.commit("audit", Place(at(5)))
   _ = before.trim(1)
 
   var after = copy before, tx = saved_state.fake_tx("", Moment.epoch())
@@ -152,14 +152,14 @@ test "a producer can't be forgotten, or have its count or watermark lowered" {
 }
 
 test "a consumer can be forgotten, but can't move back or leave the timeline" {
-  expect is_allowed(state => state.consumers.put("billing", Consumer { committed: at(2) }))
-  expect not is_allowed(state => state.consumers.put("audit", Consumer { committed: at(2) }))
-  expect not is_allowed(state => state.consumers.put("audit", Consumer { committed: at(6) }))
+  expect is_allowed(state => state.consumers.put("billing", Consumer { committed: Place(at(2)) }))
+  expect not is_allowed(state => state.consumers.put("audit", Consumer { committed: Place(at(2)) }))
+  expect not is_allowed(state => state.consumers.put("audit", Consumer { committed: Place(at(6)) }))
   expect is_allowed(state => state.consumers.remove("audit"))
 }
 
 test "a consumer can begin at the start while that's the base, but can't go back to it" {
-  at_start = Consumer { committed: none }
+  at_start = Consumer { committed: Place.start() }
   expect is_allowed(state => state.consumers.put("billing", at_start))
   expect not is_allowed(state => state.consumers.put("audit", at_start))
   expect not is_allowed(state => {

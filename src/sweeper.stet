@@ -1,6 +1,6 @@
 // Removes the deleted messages' rows a few at a time, so that the store can give their space back.
 import tasks
-import ./message { Position }
+import ./place { Place }
 import ./saving
 import ./state { database }
 
@@ -12,7 +12,7 @@ const weight_per_change = 4 << 20
 // Runs in the background.
 pub fn run() {
   // This isn't saved, so each start finishes whatever the last run left.
-  var reclaimed_through: Position? = none
+  var reclaimed_through = Place.start()
   while tasks.sleep(check_interval) is :woke {
     base = copy database.state().base
     if base == reclaimed_through { continue }

@@ -4,7 +4,8 @@ import error
 import net
 import server/listener
 import server/store
-import ./message { Name, Start }
+import ./message { Name }
+import ./place { ReadFrom }
 import ./protocol { Command, Query, Request }
 import ./queries
 import ./rejection { Rejection }
@@ -62,9 +63,9 @@ fn respond(edit connection: listener.Connection, line: [u8], edit has_peer_close
     :trim(time) => saving.trim(time)
     :forget(name) => saving.forget(read_batch(edit connection, name, as_forgotten_name))
     :query(query) => answer(query)
-    :waiting_read(start, count, timeout) => {
-      wait_for_message(edit connection, start, timeout, edit has_peer_closed)
-      answer(:timeline(start, count))
+    :waiting_read(from, count, timeout) => {
+      wait_for_message(edit connection, from, timeout, edit has_peer_closed)
+      answer(:timeline(from, count))
     }
   }
 }
@@ -73,11 +74,11 @@ fn answer(query: Query) -> Text {
   store.read_state(database.state(), state => queries.run(state, query))
 }
 
-// Waits until a read from `start` would show a message. It gives up early if the client hangs up or
+// Waits until the read would show a message. It gives up early if the client hangs up or
 // the server is stopping.
 fn wait_for_message(
   edit connection: listener.Connection,
-  start: Start,
+  from: ReadFrom,
   timeout: Duration,
   edit has_peer_closed: Bool,
 ) {
@@ -85,7 +86,7 @@ fn wait_for_message(
   while Clock.monotonic() < deadline and not has_peer_closed and not listener.is_draining() {
     (frontier, has_message) = store.read_state(
       database.state(),
-      state => (state.frontier, not state.read_timeline(start, 1).is_empty()),
+      state => (state.frontier, not state.read_timeline(from, 1).is_empty()),
     )
     if has_message { return }
 

@@ -6,7 +6,7 @@ part of state
 spec fn State.all_have_committed(self, position: Position) -> Bool {
   every name: Name {
     if @consumers.row(name) is some(consumer) {
-      consumer.committed is some(committed) and position <= committed
+      consumer.committed.value is some(committed) and position <= committed
     }
   }
 }
@@ -14,7 +14,7 @@ spec fn State.all_have_committed(self, position: Position) -> Bool {
 // `name` has the earliest committed position, and of several, it's the first by name.
 spec fn State.is_slowest(self, name: Name) -> Bool {
   Consumer { committed } = @consumers.row(name) else return false
-  (if committed is some(position) { @all_have_committed(position) }) and every other: Name {
+  (if committed.value is some(position) { @all_have_committed(position) }) and every other: Name {
     if @has_committed(other, committed) { name <= other }
   }
 }
@@ -38,7 +38,8 @@ pub fn State.trim(edit self, time: Time) -> Name? {
   claim if result is some(name) {
     @is_slowest(name) and old @horizon <= @horizon < min(time, @frontier) and any needed: Position {
       @log.row(needed) is not none
-        and comes_after(needed, @consumers.row(name)?.committed)
+        and @consumers.row(name) is some(slowest)
+        and comes_after(needed, slowest.committed)
         and needed.time <= @horizon
     }
   }
@@ -55,14 +56,14 @@ pub fn State.trim(edit self, time: Time) -> Name? {
   }
 
   // While a consumer is at the start, no message is deleted at all.
-  claim if any name: Name { @has_committed(name, none) } {
+  claim if any name: Name { @has_committed(name, Place.start()) } {
     @base == old @base and every position: Position {
       if (old self).has_published(position) { @has_published(position) }
     }
   }
 
   // The base is the last message to have been deleted.
-  claim @base == old @base or (@base is some(last) and (old self).has_published(last))
+  claim @base == old @base or (@base.value is some(last) and (old self).has_published(last))
 
   goal = min(time, @frontier)
   if goal <= @horizon { return none }
@@ -74,7 +75,7 @@ pub fn State.trim(edit self, time: Time) -> Name? {
   @delete_before(min(goal, @next_in_log(committed)?.time else goal))
 
   // A proof can't follow the store's search among tied messages, so the claims rest on this.
-  if committed is some(position) and @base is some(last) and last > position {
+  if committed.value is some(position) and @base.value is some(last) and last > position {
     panic("a trim passed a consumer")
   }
 
@@ -84,7 +85,7 @@ pub fn State.trim(edit self, time: Time) -> Name? {
 fn State.delete_before(edit self, time: Time) {
   if time <= @horizon { return }
   if @last_kept_before(time) is some(last) {
-    @base = last
+    @base = Place(last)
     @needs_sweep = true
   }
 
@@ -103,7 +104,7 @@ fn State.last_kept_before(self, time: Time) -> Position? {
   }
 
   end = MessageTime.of(time).map(at => Position.first_at(at))
-  if @base is some(base) {
+  if @base.value is some(base) {
     proof the_store_goes_by_time_first(base)
   }
 
@@ -111,20 +112,20 @@ fn State.last_kept_before(self, time: Time) -> Position? {
     proof the_store_goes_by_time_first(first)
   }
 
-  last = try @log.all().after(@base).before(end).reversed().limit(1).keys().first()
+  last = try @log.all().after(@base.value).before(end).reversed().limit(1).keys().first()
   if not @horizon <= last.time < time { panic("the log gave a row from outside its range") }
   last
 }
 
 // Returns the consumer with the earliest committed position, and of several, the first by name. An
 // index would find it sooner, but every commit would pay for that.
-fn State.slowest_consumer(self) -> (Name, Position?)? {
+fn State.slowest_consumer(self) -> (Name, Place)? {
   claim match result {
     some((name, committed)) => @has_committed(name, committed) and @is_slowest(name)
     none => every name: Name { @consumers.row(name) is none }
   }
 
-  var slowest: (Name, Position?)? = none
+  var slowest: (Name, Place)? = none
   for row in @consumers.all() {
     // It's the slowest of the rows so far, which come before the rest by name.
     invariant if slowest is some((name, earliest)) { @has_committed(name, earliest) }
@@ -133,28 +134,29 @@ fn State.slowest_consumer(self) -> (Name, Position?)? {
         if slowest is some((name, _)) { name < other }
       } else if @consumers.row(other) is some(consumer) {
         slowest is some((name, earliest))
-          and not is_earlier(consumer.committed, earliest)
+          and not consumer.committed.is_earlier_than(earliest)
           and (earliest != consumer.committed or name <= other)
       }
     }
 
     committed = row.value().committed
-    if slowest is some((_, earliest)) and not is_earlier(committed, earliest) { continue }
+    if slowest is some((_, earliest)) and not committed.is_earlier_than(earliest) { continue }
     slowest = (row.key(), committed)
   }
 
   slowest
 }
 
-fn State.next_in_log(self, place: Position?) -> Position? {
+// Returns the first message after `place`, if the log has one.
+fn State.next_in_log(self, place: Place) -> Position? {
   claim if result is some(next) { @log.row(next) is not none and comes_after(next, place) }
-  claim if place is none {
+  claim if place.is_start() {
     every position: Position {
       if @log.row(position) is not none { result is some(first) and first.time <= position.time }
     }
   }
 
-  @log.all().after(place).limit(1).keys().first()
+  @log.all().after(place.value).limit(1).keys().first()
 }
 
 // How much work it is to sweep a message. Its row costs about as much as a kilobyte of payload.
