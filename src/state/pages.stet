@@ -4,70 +4,6 @@ part of state
 // A read ends early once its payloads add up to this many bytes.
 const full_page_size = 256 << 10
 
-// Whether the timeline has a message at `position`, which hasn't been deleted.
-spec fn State.has_published(self, position: Position) -> Bool {
-  @horizon <= position.time < @frontier and @log.row(position) is not none
-}
-
-spec fn State.has_place(self, place: Place) -> Bool {
-  place == @base or (place.value is some(position) and @has_published(position))
-}
-
-// Whether `position` comes later than `place`, as the store compares its saved keys.
-spec fn comes_after(position: Position, place: Place) -> Bool {
-  last = place.value else return true
-  bound: store.Prefix<Position> = last
-  not (bound.follows(position) or bound.covers(position))
-}
-
-// The prover can't compare names in the middle of a saved key, so that one case is left to tests.
-pub proof fn the_store_compares_positions_as_we_do(position: Position, last: Position) {
-  claim if position.time < last.time { not comes_after(position, Place(last)) }
-  claim if position.time > last.time { comes_after(position, Place(last)) }
-  claim if position.time == last.time and position.producer == last.producer {
-    comes_after(position, Place(last)) == (position.sequence > last.sequence)
-  }
-
-  bound: store.Prefix<Position> = last
-  prove bound.covers(position) == (position == last)
-  if position.time == last.time and position.producer == last.producer {
-    prove bound.follows(position) == (position.sequence < last.sequence)
-  }
-}
-
-proof fn the_store_goes_by_time_first(last: Position) {
-  claim every position: Position {
-    bound: store.Prefix<Position> = last
-    (if position.time < last.time { bound.follows(position) })
-      and if position.time > last.time { comes_after(position, Place(last)) }
-  } by {
-    the_store_compares_positions_as_we_do(position, last)
-  }
-}
-
-// No name is less than "-", which settles a tie that the prover couldn't otherwise compare.
-proof fn nothing_at_a_time_precedes_its_first(position: Position) {
-  claim {
-    bound: store.Prefix<Position> = Position.first_at(position.time)
-    not bound.follows(position)
-  }
-
-  first = Position.first_at(position.time)
-  prove position.producer.bytes[0] >= '-'
-  prove first.producer <= position.producer
-  prove first <= position
-}
-
-proof fn the_store_finds_where_a_time_begins(time: MessageTime) {
-  claim every position: Position {
-    bound: store.Prefix<Position> = Position.first_at(time)
-    bound.follows(position) == (position.time < time)
-  } by {
-    the_store_compares_positions_as_we_do(position, Position.first_at(time))
-    nothing_at_a_time_precedes_its_first(position)
-  }
-}
-
 // Whether a read that begins at `from` asks for the message at `position`.
 spec fn is_asked_for(position: Position, from: ReadFrom) -> Bool {
   match from {
