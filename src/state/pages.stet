@@ -19,6 +19,8 @@ spec fn is_full(lines: Int, payload_bytes: Int, count: Int) -> Bool {
 
 // Returns up to `count` of the published messages that the read asks for.
 pub fn State.read_timeline(self, from: ReadFrom, count: Int) -> List<Message> {
+  claim succeeds == @may_read_from(from)
+
   // A consumer is never shown a message that's still in the buffer.
   claim if succeeds {
     every shown in result {
@@ -53,42 +55,15 @@ pub fn State.read_timeline(self, from: ReadFrom, count: Int) -> List<Message> {
 
   claim if succeeds { result.size <= max(count, 0) }
 
-  // A consumer can read on from any published message or the base, and from nowhere else.
-  claim if from is :after(place) {
-    succeeds == (place == @base or (place.value is some(last) and @has_published(last)))
-  }
-
-  // So it can always read on from its committed position, and never reads across a deleted message.
-  claim if @is_valid() and from is :after(place) {
-    every name: Name {
-      if @has_committed(name, place) { succeeds }
-    }
-  }
-
-  claim if @is_valid() and succeeds and @base.value is some(deleted) {
-    match from {
-      :after(place) => place.value is some(last) and deleted <= last
-      :at(time) => deleted.time < time
-    }
-  }
-
-  // A read from a time is refused only if a deleted message had that time or a later one.
-  claim if from is :at(time) {
-    fails == (@base.value is some(deleted) and deleted.time >= time)
-  }
-
-  // Its page has no deleted message, so a consumer can read on from the last line.
+  // A page from a time has no deleted message, so a consumer can read on from the last line.
   claim if @is_valid() and from is :at(_) and succeeds {
     every shown in result { @has_published(shown.position) }
   }
 
+  @check_read_from(from)
   rows = match from {
-    :after(place) => {
-      @check_place(place)
-      @log.all().after(place.value)
-    }
+    :after(place) => @log.all().after(place.value)
     :at(time) => {
-      if @base.value is some(deleted) and time <= deleted.time { fail Rejection.trimmed }
       earliest = MessageTime.of(time) else return []  // No message has the highest time.
       proof the_store_finds_where_a_time_begins(earliest)
       @log.all().from(Position.first_at(earliest))
