@@ -23,7 +23,7 @@ spec fn never_overtakes(before: State, after: State, batch: [Command]) -> Bool {
 
 // Returns a line for each command. One that's rejected has edited nothing, so the rest still run.
 pub fn run_all(edit state: State, batch: [Command]) -> Text {
-  claim state.follows(old state)
+  claim state.has_only_grown_from(old state)
   claim if (old state).is_valid() { state.is_valid() }
 
   // It runs each command once, in order.
@@ -36,7 +36,7 @@ pub fn run_all(edit state: State, batch: [Command]) -> Text {
   var replies = List<Text>()
   for done, command in batch {
     // The store compares only the two ends of a batch, so the rules have to carry through it.
-    invariant state.follows(old state)
+    invariant state.has_only_grown_from(old state)
 
     // Each command waits for the producers that are active at its turn, which include these.
     invariant never_overtakes(old state, state, batch[..done])
@@ -92,7 +92,7 @@ spec fn producer_after(command: Command, name: Name, row: Producer?) -> Producer
 fn run(edit state: State, command: Command) -> Text {
   claim succeeds == is_acceptable(old state, command)
   claim if fails { identical(state, old state) }
-  claim state.follows(old state)
+  claim state.has_only_grown_from(old state)
   claim if (old state).is_valid() { state.is_valid() }
 
   // Whatever the command, a time is published only once every active producer has passed it. This

@@ -36,7 +36,8 @@ pub proof fn positions_go_by_time_then_name_then_sequence(a: Position, b: Positi
   claim if a.time == b.time and a.producer == b.producer { (a < b) == (a.sequence < b.sequence) }
 }
 
-// The earliest position that a message could have at that time.
+// The earliest position that a message could have at that time. No name comes before "-", since a
+// name can't be empty and that's the lowest byte that `is_name` allows.
 pub fn Position.first_at(time: MessageTime) -> Position {
   Position { time, producer: "-", sequence: 1 }
 }

@@ -5,7 +5,7 @@ pub type Status = active | idle
 
 pub data Producer {
   status: Status = :active,
-  received: Size = 0,   // How many of its messages are stored, which is its last sequence number.
+  received: Size = 0,   // Its last sequence number, which counts its deleted messages too.
   watermark: Time = 0,  // It has promised to send nothing earlier than this.
 }
 

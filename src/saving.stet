@@ -23,7 +23,8 @@ type Change =
   | forget([Name])
   | sweep(weight: Int)
 
-// Each of these returns once the change is on disk, with a line of reply for each request.
+// ## The ways to write
+// Each returns once its change is on disk. The result has a line of reply for each request.
 
 pub fn run_commands(batch: [Command]) -> Text {
   save(if may_add_a_row(database.state(), batch) { :additions(batch) } else { :updates(batch) })
@@ -51,7 +52,7 @@ table may_use_reserve(change: Change) -> Bool {
 
 fn save(change: Change) -> Text {
   match change {
-    :additions(batch) => write_once_and_sweep(batch)
+    :additions(batch) => write_and_sweep(batch)  // A full disk refuses it, and it isn't retried.
     :updates(batch) => write_in_pieces(batch)
     :trim(_) | :forget(_) => write_with_retries(change)
     :sweep(_) => write(change)  // No client waits for it, and the sweeper tries again by itself.
@@ -86,7 +87,7 @@ fn is_refused_as_full(failure: error.Error) -> Bool {
 
 // While a trim's rows are waiting, a writer sweeps as much as it may add. The sweeper gets no more
 // turns than one connection does, so alone it would fall behind hundreds of them.
-fn write_once_and_sweep(additions: [Command]) -> Text {
+fn write_and_sweep(additions: [Command]) -> Text {
   weight = if database.state().needs_sweep { additions.sum(weight_added_by) } else { 0 }
   if weight == 0 { return write(:additions(additions)) }
 

@@ -74,8 +74,8 @@ fn answer(query: Query) -> Text {
   store.read_state(database.state(), state => queries.run(state, query))
 }
 
-// Waits until the read would show a message. It gives up early if the client hangs up or
-// the server is stopping.
+// Waits until the read would show a message. It gives up early if the client hangs up or the server
+// is stopping.
 fn wait_for_message(
   edit connection: listener.Connection,
   from: ReadFrom,

@@ -1,4 +1,5 @@
-// Keeps the place that each consumer has committed.
+// Keeps the place that each consumer has committed. One that has committed the start has a row like
+// any other, and so holds trims back.
 part of state
 
 // Whether that's the consumer's committed position now.

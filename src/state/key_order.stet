@@ -24,6 +24,7 @@ pub proof fn the_store_compares_positions_as_we_do(position: Position, last: Pos
   }
 }
 
+// A trim uses this to find the last message that it deletes.
 proof fn the_store_goes_by_time_first(last: Position) {
   claim every position: Position {
     bound: store.Prefix<Position> = last
@@ -47,6 +48,7 @@ proof fn nothing_at_a_time_precedes_its_first(position: Position) {
   prove first <= position
 }
 
+// A read from a time uses this to find its first message.
 proof fn the_store_finds_where_a_time_begins(time: MessageTime) {
   claim every position: Position {
     bound: store.Prefix<Position> = Position.first_at(time)

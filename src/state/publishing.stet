@@ -19,7 +19,7 @@ pub fn State.join(edit self, name: Name) -> Producer {
 // already, or the promise could shut out one that is still to be retried.
 pub fn State.promise(edit self, name: Name, sent: Int, watermark: Time) -> Producer {
   claim if succeeds { @has_advanced_from(old @frontier) } else { identical(self, old self) }
-  claim @follows(old self)
+  claim @has_only_grown_from(old self)
 
   known = @producer(name)
   if sent > known.received { fail Rejection.gap }
@@ -31,7 +31,7 @@ pub fn State.promise(edit self, name: Name, sent: Int, watermark: Time) -> Produ
 
 pub fn State.set_status(edit self, name: Name, status: Status) -> Producer {
   claim if succeeds { @has_advanced_from(old @frontier) } else { identical(self, old self) }
-  claim @follows(old self)
+  claim @has_only_grown_from(old self)
 
   updated = Producer { ..@producer(name), status }
   @producers.put(name, updated)
@@ -124,6 +124,7 @@ fn State.publish(edit self) {
   }
 }
 
+// Returns none if the log is empty.
 fn State.last_in_log(self) -> Position? {
   claim if result is some(last) { @log.row(last) is not none }
   claim every position: Position {

@@ -29,7 +29,7 @@ pub fn State.receive(edit self, message: Message) -> Destination {
   // Its sequence number is then used up, and a used number never stores anything.
   claim if succeeds { @has_used_sequence(message.position) }
   claim if fails or (old self).has_used_sequence(message.position) { identical(self, old self) }
-  claim @follows(old self)
+  claim @has_only_grown_from(old self)
   claim if (old self).is_valid() { @is_valid() }
   claim @has_waited_for_all(old @frontier) and @has_stopped_at_a_named_time(old @frontier)
 

@@ -69,9 +69,10 @@ pub State is saved_state.Stored {
   }
 }
 
-// What `rules` asks of a change, said of every row. Each command claims it, and it carries over
-// from one command to the next, so it holds of a whole batch.
-pub spec fn State.follows(self, before: State) -> Bool {
+// What a command may do to the state. That's less than `rules` allows, since no command trims,
+// sweeps or forgets a consumer. Each command claims this, and it carries over from one to the next,
+// which is how a whole batch is proved to meet `rules`.
+pub spec fn State.has_only_grown_from(self, before: State) -> Bool {
   log_only_grew = every position: Position {
     identical(@log.row(position), before.log.row(position))
       or (before.log.row(position) is none and position.time >= before.frontier)

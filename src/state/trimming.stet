@@ -92,7 +92,7 @@ fn State.delete_before(edit self, time: Time) {
   @horizon = time
 }
 
-// Returns the last message that's earlier than `time`, unless it has been deleted already.
+// Returns the last message that's earlier than `time`, or none if no such message is still kept.
 fn State.last_kept_before(self, time: Time) -> Position? {
   claim if result is some(last) { @log.row(last) is not none and @horizon <= last.time < time }
   claim if @base_ends_what_is_deleted() {
