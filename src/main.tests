@@ -1,10 +1,25 @@
-// How the server stops, and what it has when it starts again. These tests are scenes, as
-// scenes/harness.tests explains, and that folder has a file for each other subject.
+// README.md's example, how the server stops, and what it has when it starts again. These tests are
+// scenes, as scenes/harness.tests explains, and that folder has a file for each other subject.
 import tasks
 import server/scenarios { checkpoint, power_loss, send_sigterm, start }
-import ./scenes/harness { send, with_server }
+import ./scenes/harness { check_exchanges, send, with_server }
 
 with scenarios
+
+test "two producers' messages are merged, as in README.md's example" {
+  with_server(() => {
+    check_exchanges("client", [
+      ("JOIN web", "OK active 0 0"),
+      ("JOIN db", "OK active 0 0"),
+      ("SEND web 1 100 ann logs in", "OK timeline"),
+      ("WATERMARK web 1 200", "OK active 1 200"),
+      ("BLOCKER", "OK 0 db 0"),
+      ("SEND db 1 90 ann is added", "OK timeline"),
+      ("WATERMARK db 1 150", "OK active 1 150"),
+      ("READ start 10", "OK 2\n90:db:1 ann is added\n100:web:1 ann logs in"),
+    ])
+  })
+}
 
 test "a shutdown doesn't wait for a silent client" {
   with_server(() => {
