@@ -13,24 +13,18 @@
 10. A disk that's too full for `SEND` never stops me publishing, reading and trimming the confirmed messages, or a known consumer committing them. This holds within the limit on small disks that README.md gives.
 
 ## Other rules
-- A message at exactly a watermark's time is still allowed, so that time isn't published yet.
-- A message that's earlier than its producer's own watermark is refused, unless the producer is idle and the time is published.
-- A refused message doesn't use up its sequence number. Messages and watermarks that count it get `ERR gap` until the producer fills that number.
 - A watermark that's lower than the last one is confirmed and ignored, so an upload can be replayed whole.
-- Only `IDLE` makes a producer idle, and only `RESUME` makes it active again. Its messages and watermarks are taken meanwhile.
+- Only `IDLE` makes a producer idle, so a closed connection doesn't. Only `RESUME` makes it active again, and its messages and watermarks are taken meanwhile.
 - Nothing more is published while every producer is idle. So the order of the last `IDLE`s can delay a message, but loses none.
 - A new producer's watermark is 0. One that joins or resumes behind the frontier holds it still until it catches up, and its messages from before the frontier are late. So join every producer before the first watermark.
-- Any client may act under any name.
-- Names are compared by their bytes. If several producers have the lowest watermark, `BLOCKER` names the first.
-- A data folder opens with the frontier that it was saved with, even the highest.
+- Names are compared by their bytes. A producer and a consumer may share one, even `start`.
+- A number in a request may have leading zeros, and one in a reply has none.
+- A listing may begin after a name or a number that isn't there.
 - A consumer replays by reading from an earlier position, since it can't commit one. Positions in the late queue aren't committed.
 - A read from a time is as quick near the end of a timeline of millions as at its start.
 - A waiting read is answered early if the server is stopping or the client closes its sending side.
-- Only a consumer that has committed holds a trim back. One that has only read doesn't.
 - A trim that a consumer held back isn't remembered, so the rest waits for another `TRIM`.
-- A position that's earlier than the horizon, and isn't the base, gets `ERR trimmed` whether or not a message was ever there. That comes before `ERR backward` and `ERR quota`, as it does for `start` once a message has been deleted.
-- Trimming millions of messages delays no reply by more than a second, and a server that's never trimmed pays nothing for it.
+- `ERR trimmed` for a place doesn't depend on whether a message was ever there, and comes before `ERR backward` and `ERR quota`.
+- Trimming millions of messages delays no reply by more than a second. While its space is coming back, `SEND`s share that work, and are a little slower. Under a steady load that's committed and trimmed, the folder stops growing.
 - If the disk is too full even for the requests that work on a full one, they're tried again for a few seconds before they get `ERR unavailable`.
-- Under a steady load that's committed and trimmed, the folder stops growing. While trimmed space is coming back, `SEND`s share that work, and are a little slower.
-- There's room for 100,000 producers and 100,000 consumers, counting those at `start`, and for as many messages as the disk holds.
-- A connection is closed after five minutes of silence, or if one line takes 30 seconds to arrive. That doesn't make its producer idle.
+- The server exits with code 1 if its port is taken, 2 if `DATA_THERE` is set and the folder is missing, and 3 if another server has the folder.
